@@ -1,0 +1,21 @@
+# Notes
+
+## Open questions about the spec
+- **May two separated groups take the same label?** The spec doesn't say that they can't, so they
+  may. A label is a kind, such as "person", and not a name. So sharing a label never makes two keys
+  the same, and a separation never takes a label away.
+- **Are two groups that share no label different?** Yes. They can never be merged, so the reviewer
+  shouldn't be asked about them.
+- **Can a separation or a restriction be refused?** The spec only speaks of refusing a merge. Both
+  are refused here if they contradict what was said before, since rule 2 would break otherwise.
+
+## Rules that must always hold
+1. A merge is refused exactly when it would join separated keys or leave a group with no permitted
+   label.
+2. What I said stays true. Keys that I merged stay together, keys that I separated stay apart
+   through every later merge, and each group has a label left that all of its keys permit.
+3. A refusal changes nothing.
+4. Every answer and every refusal cites only statements that I made, and they're enough to justify
+   it.
+5. I'm never asked what already follows, and no open question is left out: each pair of groups
+   that's undecided is listed once, and no other pair is.
