@@ -1,0 +1,26 @@
+test "merging is transitive" {
+  var groups = Groups<Text>.new()
+  groups.merge("a", "b")
+  groups.merge("c", "d")
+  expect groups.classify("a", "d") == :undecided
+  groups.merge("b", "c")
+  expect groups.classify("a", "d") == :same
+}
+
+test "an unknown key is in a group of its own" {
+  groups = Groups<Text>.new()
+  expect groups.classify("a", "a") == :same
+  expect groups.classify("a", "b") == :undecided
+  expect groups.members("a") == ["a"]
+  expect groups.all().is_empty()
+}
+
+test "groups and their members are listed oldest first" {
+  var groups = Groups<Int>.new()
+  for key in [5, 4, 3, 2, 1, 5] { groups.add(key) }
+  groups.merge(1, 3)
+  groups.merge(3, 5)
+  groups.merge(5, 1)
+  expect groups.all() == [[5, 3, 1], [4], [2]]
+  expect groups.members(1) == [5, 3, 1]
+}
