@@ -24,3 +24,25 @@ test "groups and their members are listed oldest first" {
   expect groups.all() == [[5, 3, 1], [4], [2]]
   expect groups.members(1) == [5, 3, 1]
 }
+
+test "sameness is explained by the merges that lead from one key to the other" {
+  var groups = Groups<Text>.new()
+  groups.merge("c", "d")
+  groups.merge("a", "b")
+  groups.merge("b", "aside")
+  groups.merge("c", "b")
+  groups.merge("d", "e")
+  expect groups.explain("a", "d") == [:same("a", "b"), :same("c", "b"), :same("c", "d")]
+  expect groups.explain("d", "a") == [:same("c", "d"), :same("c", "b"), :same("a", "b")]
+  expect groups.explain("a", "a").is_empty()
+  expect groups.explain("a", "unknown").is_empty()
+}
+
+test "a merge that already follows is recorded, and the first reason stands" {
+  var groups = Groups<Int>.new()
+  groups.merge(1, 2)
+  groups.merge(2, 3)
+  groups.merge(1, 3)
+  expect groups.statements == [:same(1, 2), :same(2, 3), :same(1, 3)]
+  expect groups.explain(1, 3) == [:same(1, 2), :same(2, 3)]
+}

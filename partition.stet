@@ -1,17 +1,26 @@
 // Disjoint sets of nodes, which are numbered from 0. Each set is a tree, and is known by its root.
 //
-// Paths are never compressed, so a lookup only reads. The lighter of two trees goes under the
-// heavier, which keeps a tree's height within the logarithm of its weight.
+// Paths are never compressed, so a lookup only reads, and each edge still stands for the join that
+// made it. The lighter of two trees goes under the heavier, which keeps a tree's height within the
+// logarithm of its weight.
 
 pub type Partition { nodes: List<Node> = [] }
 
 type Node {
-  parent: Size? = none,
+  edge: Edge? = none,
   // The members of a set form a ring.
   next: Size,
   // For a root, this is the number of members.
   weight: Size = 1,
 }
+
+// The link's `start` is in the subtree below this edge, and its `end` is outside.
+type Edge { parent: Size, link: Link }
+
+// Two nodes that were joined, and the number of the statement that joined them.
+pub data Link { start: Size, end: Size, statement: Size }
+
+fn Link.reversed(self) -> Link { Link { start: @end, end: @start, statement: @statement } }
 
 pub fn Partition.new() -> Partition { Partition {} }
 
@@ -20,16 +29,17 @@ pub fn Partition.add(edit self) { @nodes.push(Node { next: @nodes.size }) }
 
 pub fn Partition.root(self, node: Size) -> Size {
   var at = node
-  while @nodes[at].parent is some(parent) { at = parent }
+  while @nodes[at].edge is some(edge) { at = edge.parent }
   at
 }
 
-// Joins the sets of two nodes, which have to be in different sets.
-pub fn Partition.join(edit self, a: Size, b: Size) {
-  (near, far) = if @nodes[@root(a)].weight < @nodes[@root(b)].weight { (a, b) } else { (b, a) }
-  absorbed = @root(near)
-  kept = @root(far)
-  @nodes[absorbed].parent = kept
+// Joins two different sets. The link's statement has to be later than that of any other join.
+pub fn Partition.join(edit self, link: Link) {
+  is_start_lighter = @nodes[@root(link.start)].weight < @nodes[@root(link.end)].weight
+  upward = if is_start_lighter { link } else { link.reversed() }
+  absorbed = @root(upward.start)
+  kept = @root(upward.end)
+  @nodes[absorbed].edge = Edge { parent: kept, link: upward }
   @nodes[kept].weight += @nodes[absorbed].weight
 
   // Exchanging two successors makes one ring out of two.
@@ -48,4 +58,44 @@ pub fn Partition.members(self, node: Size) -> List<Size> {
 
   members.sort()
   members
+}
+
+// Returns the links that lead from one node to another in its set, in order.
+//
+// The join that connected two nodes lies on the way between them, and splits it into two shorter
+// ways. So the work depends on the length of the answer, and not on the size of the set.
+pub fn Partition.chain(self, start: Size, end: Size) -> List<Link> {
+  var chain = List<Link>(), ahead = List<Link>(), at = start
+  loop {
+    goal = ahead.last()?.start else end
+    if at != goal {
+      ahead.push(@connecting_link(at, goal))
+    } else {
+      link = ahead.pop() else return chain
+      chain.push(link)
+      at = link.end
+    }
+  }
+}
+
+// Returns the link that first put two nodes in one set, facing from start to end. That's the newest
+// edge between them in the tree. Edges get newer toward the root, so climbing the older edge each
+// time reaches that one last.
+fn Partition.connecting_link(self, start: Size, end: Size) -> Link {
+  var left = start, right = end
+  loop {
+    is_left_older = @joined_at(left) < @joined_at(right)
+    climber = if is_left_older { left } else { right }
+    edge = @nodes[climber].edge else panic("a chain's ends are two nodes of one set")
+    if is_left_older { left = edge.parent } else { right = edge.parent }
+    if left == right {
+      return if is_left_older { edge.link } else { edge.link.reversed() }
+    }
+  }
+}
+
+// Returns the number of the statement that put a node under another. For a root, that's yet to
+// come.
+fn Partition.joined_at(self, node: Size) -> Int {
+  @nodes[node].edge?.link.statement else Int.max_value()
 }
