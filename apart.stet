@@ -2,12 +2,26 @@
 
 pub module
 
-import ./partition { Link, Partition }
+part reasons
+
+import ./partition { Joined, Link, Partition }
+import ./separations { Separations }
 
 // Something that the user has said.
-pub type Statement<K: Key + Copy + Owned> = same(K, K)
+pub type Statement<K: Key + Copy + Owned> = same(K, K) | different(K, K)
 
-pub type Verdict = same | undecided
+pub type Verdict = same | different | undecided
+
+// A statement that wasn't accepted, and the earlier ones that it contradicts.
+pub data Refusal<K: Key + Copy + Owned> {
+  statement: Statement<K>,
+  conflict: Conflict,
+  because: List<Statement<K>>,
+}
+
+pub type Conflict =
+  | separated     // A merge would join keys that have to differ.
+  | already_same  // A separation would split a group.
 
 // Keys of type K, sorted into groups. A key that it hasn't been told of counts as being in a group
 // of its own.
@@ -17,38 +31,68 @@ pub type Groups<K: Key + Copy + Owned> {
   // A key's position here is its node in the partition.
   keys: Set<K>,
   partition: Partition,
+  separations: Separations,
 }
 
 pub fn Groups.new() -> Groups<K> {
-  Groups { statements: [], keys: Set(), partition: Partition() }
+  Groups { statements: [], keys: Set(), partition: Partition(), separations: Separations() }
 }
 
 // Makes a key known without saying anything about it. A statement does this for the keys it names.
 pub fn Groups.add(edit self, key: read K) { _ = @node_or_add(key) }
 
-// Says that two keys are the same, which joins their groups.
-pub fn Groups.merge(edit self, a: read K, b: read K) {
-  first = @node_or_add(a)
-  second = @node_or_add(b)
-  statement = @statements.size
-  @statements.push(:same(a, b))
-  if @partition.root(first) == @partition.root(second) { return }
-  @partition.join(Link { start: first, end: second, statement })
+// Says that two keys are the same, which joins their groups. It's refused if they're different.
+pub fn Groups.merge(edit self, a: read K, b: read K) fails Refusal<K> {
+  statement: Statement<K> = :same(a, b)
+  if @separation(a, b) is some(number) {
+    fail @refusal(statement, :separated, @separation_reasons(number, a, b))
+  }
+
+  link = Link { start: @node_or_add(a), end: @node_or_add(b), statement: @statements.size }
+  @statements.push(statement)
+  if @partition.root(link.start) == @partition.root(link.end) { return }
+  Joined { kept, absorbed } = @partition.join(link)
+  @separations.transfer(absorbed, kept)
 }
 
+// Says that two keys are different, which keeps their groups apart for good. It's refused if
+// they're the same.
+pub fn Groups.separate(edit self, a: read K, b: read K) fails Refusal<K> {
+  statement: Statement<K> = :different(a, b)
+  if @are_same(a, b) {
+    fail @refusal(statement, :already_same, @sameness_reasons(a, b))
+  }
+
+  first = @root_or_add(a)
+  second = @root_or_add(b)
+  @separations.add(first, second, @statements.size)
+  @statements.push(statement)
+  @partition.add_weight(first)
+  @partition.add_weight(second)
+}
+
+// Makes a statement of any kind, such as one from another collection's `statements`.
+pub fn Groups.record(edit self, statement: Statement<K>) fails Refusal<K> {
+  match statement {
+    :same(a, b) => @merge(a, b)
+    :different(a, b) => @separate(a, b)
+  }
+}
+
+// Says what follows about two keys from the statements so far.
 pub fn Groups.classify(self, a: read K, b: read K) -> Verdict {
-  if a == b { return :same }
-  first = @root(a) else return :undecided
-  second = @root(b) else return :undecided
-  if first == second { :same } else { :undecided }
+  if @are_same(a, b) { return :same }
+  if @separation(a, b) is not none { :different } else { :undecided }
 }
 
-// Returns the statements behind what `classify` says of two keys. For keys that are the same, those
-// are the merges that lead from a to b. An undecided pair has none.
+// Returns the statements behind what `classify` says of two keys. An undecided pair has none.
+//
+// For keys that are the same, they're the merges that lead from a to b. For separated keys they
+// lead from a to b too, and one of them is a separation.
 pub fn Groups.explain(self, a: read K, b: read K) -> List<Statement<K>> {
-  var cited = Set<Size>()
-  if @classify(a, b) == :same { @cite_merges(edit cited, a, b) }
-  cited.map(number => @statements[number])
+  if @are_same(a, b) { return @quote(@sameness_reasons(a, b)) }
+  if @separation(a, b) is some(number) { return @quote(@separation_reasons(number, a, b)) }
+  []
 }
 
 // Returns the keys in a key's group, oldest first.
@@ -67,10 +111,13 @@ pub fn Groups.all(self) -> List<List<K>> {
   by_root.values()
 }
 
-// Cites the merges that lead from one key to another in its group.
-fn Groups.cite_merges(self, edit cited: Set<Size>, start: read K, end: read K) {
-  if start == end { return }
-  for link in @partition.chain(@node(start), @node(end)) { cited.add(link.statement) }
+fn Groups.are_same(self, a: read K, b: read K) -> Bool {
+  a == b or (@root(a) is some(root) and @root(b) == root)
+}
+
+// Returns the number of a statement that separates two keys' groups, if any does.
+fn Groups.separation(self, a: read K, b: read K) -> Size? {
+  @separations.between(try @root(a), try @root(b))
 }
 
 fn Groups.node(self, key: read K) -> Size {
@@ -83,5 +130,11 @@ fn Groups.node_or_add(edit self, key: read K) -> Size {
   if @keys.position(key) is some(node) { return node }
   @keys.add(key)
   @partition.add()
+  @separations.add_group()
   @keys.size - 1
+}
+
+fn Groups.root_or_add(edit self, key: read K) -> Size {
+  node = @node_or_add(key)
+  @partition.root(node)
 }

@@ -46,3 +46,53 @@ test "a merge that already follows is recorded, and the first reason stands" {
   expect groups.statements == [:same(1, 2), :same(2, 3), :same(1, 3)]
   expect groups.explain(1, 3) == [:same(1, 2), :same(2, 3)]
 }
+
+test "a separation survives merges on both sides" {
+  var groups = Groups<Text>.new()
+  groups.separate("c", "b")
+  groups.merge("a", "b")
+  groups.merge("d", "e")
+  groups.merge("d", "f")
+  groups.merge("c", "d")
+  because: List<Statement<Text>> = [:same("a", "b"), :different("c", "b"), :same("c", "d")]
+  expect groups.classify("a", "d") == :different
+  expect groups.explain("a", "d") == because
+  expect groups.explain("d", "a") == because.reversed()
+  expect groups.refusal_of(:same("a", "d"))
+    == Refusal { statement: :same("a", "d"), conflict: :separated, because }
+}
+
+test "two keys that differ from a third may still be the same" {
+  var groups = Groups<Int>.new()
+  groups.separate(1, 2)
+  groups.separate(2, 3)
+  expect groups.classify(1, 3) == :undecided
+  groups.merge(1, 3)
+  expect groups.classify(3, 2) == :different
+}
+
+test "a group can't be split" {
+  var groups = Groups<Text>.new()
+  groups.merge("a", "b")
+  groups.merge("b", "c")
+  refusal = groups.refusal_of(:different("a", "c"))
+  expect refusal.conflict == :already_same
+  expect refusal.because == [:same("a", "b"), :same("b", "c")]
+}
+
+test "a key can't differ from itself, and saying so doesn't make it known" {
+  var groups = Groups<Text>.new()
+  expect groups.refusal_of(:different("a", "a")).because.is_empty()
+  expect groups.all().is_empty()
+}
+
+// Expects a statement to be refused, with nothing changed.
+fn Groups.refusal_of(edit self, statement: Statement<K>) -> Refusal<K> {
+  before = copy self
+  @record(statement) catch refusal {
+    expect self == before
+    return refusal
+  }
+
+  panic("the statement was accepted")
+}

@@ -10,7 +10,7 @@ type Node {
   edge: Edge? = none,
   // The members of a set form a ring.
   next: Size,
-  // For a root, this is the number of members.
+  // For a root, this is the number of members, plus the calls of `add_weight` for them.
   weight: Size = 1,
 }
 
@@ -21,6 +21,9 @@ type Edge { parent: Size, link: Link }
 pub data Link { start: Size, end: Size, statement: Size }
 
 fn Link.reversed(self) -> Link { Link { start: @end, end: @start, statement: @statement } }
+
+// The roots of two sets that were joined. The kept one is the root of the result.
+pub data Joined { kept: Size, absorbed: Size }
 
 pub fn Partition.new() -> Partition { Partition {} }
 
@@ -33,8 +36,12 @@ pub fn Partition.root(self, node: Size) -> Size {
   at
 }
 
+// Notes that a set has one more thing to move if it's absorbed. Being absorbed at least doubles a
+// weight, so nothing is moved more than a logarithmic number of times.
+pub fn Partition.add_weight(edit self, root: Size) { @nodes[root].weight += 1 }
+
 // Joins two different sets. The link's statement has to be later than that of any other join.
-pub fn Partition.join(edit self, link: Link) {
+pub fn Partition.join(edit self, link: Link) -> Joined {
   is_start_lighter = @nodes[@root(link.start)].weight < @nodes[@root(link.end)].weight
   upward = if is_start_lighter { link } else { link.reversed() }
   absorbed = @root(upward.start)
@@ -46,6 +53,7 @@ pub fn Partition.join(edit self, link: Link) {
   after_kept = @nodes[kept].next
   @nodes[kept].next = @nodes[absorbed].next
   @nodes[absorbed].next = after_kept
+  Joined { kept, absorbed }
 }
 
 // Returns the nodes in a node's set, in ascending order.
