@@ -4,48 +4,64 @@ pub module
 
 part reasons
 
+import ./labels { Labels }
 import ./partition { Joined, Link, Partition }
 import ./separations { Separations }
 
 // Something that the user has said.
-pub type Statement<K: Key + Copy + Owned> = same(K, K) | different(K, K)
+pub type Statement<K: Key + Copy + Owned, L: Key + Copy + Owned> =
+  | same(K, K)
+  | different(K, K)
+  | one_of(K, List<L>)  // The key's label is one of these.
 
 pub type Verdict = same | different | undecided
 
 // A statement that wasn't accepted, and the earlier ones that it contradicts.
-pub data Refusal<K: Key + Copy + Owned> {
-  statement: Statement<K>,
+pub data Refusal<K: Key + Copy + Owned, L: Key + Copy + Owned> {
+  statement: Statement<K, L>,
   conflict: Conflict,
-  because: List<Statement<K>>,
+  because: List<Statement<K, L>>,
 }
 
 pub type Conflict =
-  | separated     // A merge would join keys that have to differ.
-  | already_same  // A separation would split a group.
+  | separated      // A merge would join keys that have to differ.
+  | already_same   // A separation would split a group.
+  | no_label_left  // A merge or a restriction would leave a group with no permitted label.
 
-// Keys of type K, sorted into groups. A key that it hasn't been told of counts as being in a group
-// of its own.
-pub type Groups<K: Key + Copy + Owned> {
+// Keys of type K, sorted into groups that take labels of type L. A key that it hasn't been told of
+// counts as being in a group of its own.
+pub type Groups<K: Key + Copy + Owned, L: Key + Copy + Owned> {
   // Every statement that was accepted, oldest first. The other fields refer to one by its position.
-  pub readonly statements: List<Statement<K>>,
+  pub readonly statements: List<Statement<K, L>>,
   // A key's position here is its node in the partition.
   keys: Set<K>,
   partition: Partition,
   separations: Separations,
+  labels: Labels<L>,
 }
 
-pub fn Groups.new() -> Groups<K> {
-  Groups { statements: [], keys: Set(), partition: Partition(), separations: Separations() }
+pub fn Groups.new() -> Groups<K, L> {
+  Groups {
+    statements: [],
+    keys: Set(),
+    partition: Partition(),
+    separations: Separations(),
+    labels: Labels(),
+  }
 }
 
 // Makes a key known without saying anything about it. A statement does this for the keys it names.
 pub fn Groups.add(edit self, key: read K) { _ = @node_or_add(key) }
 
 // Says that two keys are the same, which joins their groups. It's refused if they're different.
-pub fn Groups.merge(edit self, a: read K, b: read K) fails Refusal<K> {
-  statement: Statement<K> = :same(a, b)
+pub fn Groups.merge(edit self, a: read K, b: read K) fails Refusal<K, L> {
+  statement: Statement<K, L> = :same(a, b)
   if @separation(a, b) is some(number) {
     fail @refusal(statement, :separated, @separation_reasons(number, a, b))
+  }
+
+  if @labels_clash(a, b) {
+    fail @refusal(statement, :no_label_left, @clash_reasons(a, b))
   }
 
   link = Link { start: @node_or_add(a), end: @node_or_add(b), statement: @statements.size }
@@ -53,12 +69,13 @@ pub fn Groups.merge(edit self, a: read K, b: read K) fails Refusal<K> {
   if @partition.root(link.start) == @partition.root(link.end) { return }
   Joined { kept, absorbed } = @partition.join(link)
   @separations.transfer(absorbed, kept)
+  @labels.transfer(absorbed, kept)
 }
 
 // Says that two keys are different, which keeps their groups apart for good. It's refused if
 // they're the same.
-pub fn Groups.separate(edit self, a: read K, b: read K) fails Refusal<K> {
-  statement: Statement<K> = :different(a, b)
+pub fn Groups.separate(edit self, a: read K, b: read K) fails Refusal<K, L> {
+  statement: Statement<K, L> = :different(a, b)
   if @are_same(a, b) {
     fail @refusal(statement, :already_same, @sameness_reasons(a, b))
   }
@@ -71,28 +88,53 @@ pub fn Groups.separate(edit self, a: read K, b: read K) fails Refusal<K> {
   @partition.add_weight(second)
 }
 
+// Says that a key's label is one of these, so its group loses any others. It's refused if the group
+// would have none left.
+pub fn Groups.restrict(edit self, key: read K, labels: [L]) fails Refusal<K, L> {
+  statement: Statement<K, L> = :one_of(key, labels)
+  if not labels.any(label => @permits(key, label)) {
+    fail @refusal(statement, :no_label_left, @exclusion_reasons(key, labels))
+  }
+
+  root = @root_or_add(key)
+  @labels.restrict(root, labels, @statements.size)
+  @statements.push(statement)
+}
+
 // Makes a statement of any kind, such as one from another collection's `statements`.
-pub fn Groups.record(edit self, statement: Statement<K>) fails Refusal<K> {
+pub fn Groups.record(edit self, statement: Statement<K, L>) fails Refusal<K, L> {
   match statement {
     :same(a, b) => @merge(a, b)
     :different(a, b) => @separate(a, b)
+    :one_of(key, labels) => @restrict(key, labels)
   }
 }
 
-// Says what follows about two keys from the statements so far.
+// Says what follows about two keys from the statements so far. They're different if their groups
+// are separated or have no label in common.
 pub fn Groups.classify(self, a: read K, b: read K) -> Verdict {
   if @are_same(a, b) { return :same }
-  if @separation(a, b) is not none { :different } else { :undecided }
+  if @separation(a, b) is not none or @labels_clash(a, b) { :different } else { :undecided }
 }
 
 // Returns the statements behind what `classify` says of two keys. An undecided pair has none.
 //
 // For keys that are the same, they're the merges that lead from a to b. For separated keys they
-// lead from a to b too, and one of them is a separation.
-pub fn Groups.explain(self, a: read K, b: read K) -> List<Statement<K>> {
+// lead from a to b too, and one of them is a separation. For groups with no label in common,
+// they're restrictions, each after the merges that lead to it from a or b.
+pub fn Groups.explain(self, a: read K, b: read K) -> List<Statement<K, L>> {
   if @are_same(a, b) { return @quote(@sameness_reasons(a, b)) }
   if @separation(a, b) is some(number) { return @quote(@separation_reasons(number, a, b)) }
-  []
+  if @labels_clash(a, b) { @quote(@clash_reasons(a, b)) } else { [] }
+}
+
+// Returns the labels that a key's group may take, or none if it hasn't been restricted.
+pub fn Groups.permitted(self, key: read K) -> read Set<L>? { @labels.of(try @root(key)) }
+
+// Says whether a key's group may take a label.
+pub fn Groups.permits(self, key: read K, label: read L) -> Bool {
+  root = @root(key) else return true
+  @labels.permits(root, label)
 }
 
 // Returns the keys in a key's group, oldest first.
@@ -118,6 +160,10 @@ fn Groups.are_same(self, a: read K, b: read K) -> Bool {
 // Returns the number of a statement that separates two keys' groups, if any does.
 fn Groups.separation(self, a: read K, b: read K) -> Size? {
   @separations.between(try @root(a), try @root(b))
+}
+
+fn Groups.labels_clash(self, a: read K, b: read K) -> Bool {
+  @root(a) is some(first) and @root(b) is some(second) and @labels.clash(first, second)
 }
 
 fn Groups.node(self, key: read K) -> Size {

@@ -1,5 +1,5 @@
 test "merging is transitive" {
-  var groups = Groups<Text>.new()
+  var groups = Groups<Text, Text>.new()
   groups.merge("a", "b")
   groups.merge("c", "d")
   expect groups.classify("a", "d") == :undecided
@@ -8,7 +8,7 @@ test "merging is transitive" {
 }
 
 test "an unknown key is in a group of its own" {
-  groups = Groups<Text>.new()
+  groups = Groups<Text, Text>.new()
   expect groups.classify("a", "a") == :same
   expect groups.classify("a", "b") == :undecided
   expect groups.members("a") == ["a"]
@@ -16,7 +16,7 @@ test "an unknown key is in a group of its own" {
 }
 
 test "groups and their members are listed oldest first" {
-  var groups = Groups<Int>.new()
+  var groups = Groups<Int, Text>.new()
   for key in [5, 4, 3, 2, 1, 5] { groups.add(key) }
   groups.merge(1, 3)
   groups.merge(3, 5)
@@ -26,7 +26,7 @@ test "groups and their members are listed oldest first" {
 }
 
 test "sameness is explained by the merges that lead from one key to the other" {
-  var groups = Groups<Text>.new()
+  var groups = Groups<Text, Text>.new()
   groups.merge("c", "d")
   groups.merge("a", "b")
   groups.merge("b", "aside")
@@ -39,7 +39,7 @@ test "sameness is explained by the merges that lead from one key to the other" {
 }
 
 test "a merge that already follows is recorded, and the first reason stands" {
-  var groups = Groups<Int>.new()
+  var groups = Groups<Int, Text>.new()
   groups.merge(1, 2)
   groups.merge(2, 3)
   groups.merge(1, 3)
@@ -48,13 +48,13 @@ test "a merge that already follows is recorded, and the first reason stands" {
 }
 
 test "a separation survives merges on both sides" {
-  var groups = Groups<Text>.new()
+  var groups = Groups<Text, Text>.new()
   groups.separate("c", "b")
   groups.merge("a", "b")
   groups.merge("d", "e")
   groups.merge("d", "f")
   groups.merge("c", "d")
-  because: List<Statement<Text>> = [:same("a", "b"), :different("c", "b"), :same("c", "d")]
+  because: List<Statement<Text, Text>> = [:same("a", "b"), :different("c", "b"), :same("c", "d")]
   expect groups.classify("a", "d") == :different
   expect groups.explain("a", "d") == because
   expect groups.explain("d", "a") == because.reversed()
@@ -63,7 +63,7 @@ test "a separation survives merges on both sides" {
 }
 
 test "two keys that differ from a third may still be the same" {
-  var groups = Groups<Int>.new()
+  var groups = Groups<Int, Text>.new()
   groups.separate(1, 2)
   groups.separate(2, 3)
   expect groups.classify(1, 3) == :undecided
@@ -72,7 +72,7 @@ test "two keys that differ from a third may still be the same" {
 }
 
 test "a group can't be split" {
-  var groups = Groups<Text>.new()
+  var groups = Groups<Text, Text>.new()
   groups.merge("a", "b")
   groups.merge("b", "c")
   refusal = groups.refusal_of(:different("a", "c"))
@@ -81,13 +81,57 @@ test "a group can't be split" {
 }
 
 test "a key can't differ from itself, and saying so doesn't make it known" {
-  var groups = Groups<Text>.new()
+  var groups = Groups<Text, Text>.new()
   expect groups.refusal_of(:different("a", "a")).because.is_empty()
   expect groups.all().is_empty()
 }
 
+test "a merged group keeps only the labels that both had" {
+  var groups = Groups<Text, Text>.new()
+  groups.restrict("a", ["red", "green", "blue"])
+  groups.restrict("b", ["blue", "pink", "red", "red"])
+  expect groups.permitted("c") is none and groups.permits("c", "green")
+  groups.merge("a", "b")
+  groups.merge("c", "a")
+  expect groups.permitted("c") is some(labels) and labels.keys().sorted() == ["blue", "red"]
+  expect groups.permits("c", "red") and not groups.permits("c", "green")
+}
+
+test "groups with no label in common are different, though each two restrictions overlap" {
+  var groups = Groups<Text, Text>.new()
+  groups.restrict("a", ["red", "green"])
+  groups.restrict("b", ["green", "blue"])
+  groups.restrict("c", ["blue", "red"])
+  groups.merge("a", "b")
+  expect groups.classify("a", "c") == :different
+  refusal = groups.refusal_of(:same("a", "c"))
+  expect refusal.conflict == :no_label_left
+  expect refusal.because == groups.explain("a", "c")
+  expect Set.of(refusal.because) == Set.of(groups.statements)
+}
+
+test "a restriction has to leave a label" {
+  var groups = Groups<Text, Text>.new()
+  groups.restrict("a", ["red"])
+  groups.merge("a", "b")
+  refusal = groups.refusal_of(:one_of("b", ["green", "blue"]))
+  expect refusal.conflict == :no_label_left
+  expect refusal.because == [:same("a", "b"), :one_of("a", ["red"])]
+  expect groups.refusal_of(:one_of("a", [])).because.is_empty()
+  expect groups.refusal_of(:one_of("unknown", [])).because.is_empty()
+}
+
+test "different groups may take the same label" {
+  var groups = Groups<Text, Text>.new()
+  groups.restrict("a", ["person"])
+  groups.restrict("b", ["person"])
+  expect groups.classify("a", "b") == :undecided
+  groups.separate("a", "b")
+  expect groups.permits("a", "person") and groups.permits("b", "person")
+}
+
 // Expects a statement to be refused, with nothing changed.
-fn Groups.refusal_of(edit self, statement: Statement<K>) -> Refusal<K> {
+fn Groups.refusal_of(edit self, statement: Statement<K, L>) -> Refusal<K, L> {
   before = copy self
   @record(statement) catch refusal {
     expect self == before

@@ -6,14 +6,14 @@ type Cited = Set<Size>
 
 fn Groups.refusal(
   self,
-  take statement: Statement<K>,
+  take statement: Statement<K, L>,
   conflict: Conflict,
   cited: Cited,
-) -> Refusal<K> {
+) -> Refusal<K, L> {
   Refusal { statement, conflict, because: @quote(cited) }
 }
 
-fn Groups.quote(self, cited: Cited) -> List<Statement<K>> {
+fn Groups.quote(self, cited: Cited) -> List<Statement<K, L>> {
   cited.map(number => @statements[number])
 }
 
@@ -31,6 +31,30 @@ fn Groups.separation_reasons(self, number: Size, a: read K, b: read K) -> Cited 
   @cite_merges(edit cited, a, near)
   cited.add(number)
   @cite_merges(edit cited, far, b)
+  cited
+}
+
+// Cites restrictions that leave two keys' groups with no label in common.
+fn Groups.clash_reasons(self, a: read K, b: read K) -> Cited {
+  numbers = @labels.behind_clash(@partition.root(@node(a)), @partition.root(@node(b)))
+  @restriction_reasons(numbers, a, b)
+}
+
+// Cites restrictions that keep a key's group from taking any of some labels.
+fn Groups.exclusion_reasons(self, key: read K, labels: [L]) -> Cited {
+  if labels.is_empty() { return Cited() }
+  @restriction_reasons(@labels.ruling_out(@partition.root(@node(key)), labels), key, key)
+}
+
+// Cites the given restrictions, and the merges that carry each over to a or b.
+fn Groups.restriction_reasons(self, numbers: [Size], a: read K, b: read K) -> Cited {
+  var cited = Cited()
+  for number in Set.of(numbers) {
+    :one_of(key, _) = @statements[number] else panic("only a restriction rules out a label")
+    @cite_merges(edit cited, if @are_same(a, key) { a } else { b }, key)
+    cited.add(number)
+  }
+
   cited
 }
 
