@@ -51,10 +51,10 @@ pub fn Groups.new() -> Groups<K, L> {
 }
 
 // Makes a key known without saying anything about it. A statement does this for the keys it names.
-pub fn Groups.add(edit self, key: read K) { _ = @node_or_add(key) }
+pub fn Groups.add(edit self, key: K) { _ = @node_or_add(key) }
 
 // Says that two keys are the same, which joins their groups. It's refused if they're different.
-pub fn Groups.merge(edit self, a: read K, b: read K) fails Refusal<K, L> {
+pub fn Groups.merge(edit self, a: K, b: K) fails Refusal<K, L> {
   statement: Statement<K, L> = :same(a, b)
   if @separation(a, b) is some(number) {
     fail @refusal(statement, :separated, @separation_reasons(number, a, b))
@@ -74,7 +74,7 @@ pub fn Groups.merge(edit self, a: read K, b: read K) fails Refusal<K, L> {
 
 // Says that two keys are different, which keeps their groups apart for good. It's refused if
 // they're the same.
-pub fn Groups.separate(edit self, a: read K, b: read K) fails Refusal<K, L> {
+pub fn Groups.separate(edit self, a: K, b: K) fails Refusal<K, L> {
   statement: Statement<K, L> = :different(a, b)
   if @are_same(a, b) {
     fail @refusal(statement, :already_same, @sameness_reasons(a, b))
@@ -90,7 +90,7 @@ pub fn Groups.separate(edit self, a: read K, b: read K) fails Refusal<K, L> {
 
 // Says that a key's label is one of these, so its group loses any others. It's refused if the group
 // would have none left.
-pub fn Groups.restrict(edit self, key: read K, labels: [L]) fails Refusal<K, L> {
+pub fn Groups.restrict(edit self, key: K, labels: [L]) fails Refusal<K, L> {
   statement: Statement<K, L> = :one_of(key, labels)
   if not labels.any(label => @permits(key, label)) {
     fail @refusal(statement, :no_label_left, @exclusion_reasons(key, labels))
@@ -112,7 +112,7 @@ pub fn Groups.record(edit self, statement: Statement<K, L>) fails Refusal<K, L> 
 
 // Says what follows about two keys from the statements so far. They're different if their groups
 // are separated or have no label in common.
-pub fn Groups.classify(self, a: read K, b: read K) -> Verdict {
+pub fn Groups.classify(self, a: K, b: K) -> Verdict {
   if @are_same(a, b) { return :same }
   if @separation(a, b) is not none or @labels_clash(a, b) { :different } else { :undecided }
 }
@@ -122,23 +122,23 @@ pub fn Groups.classify(self, a: read K, b: read K) -> Verdict {
 // For keys that are the same, they're the merges that lead from a to b. For separated keys they
 // lead from a to b too, and one of them is a separation. For groups with no label in common,
 // they're restrictions, each after the merges that lead to it from a or b.
-pub fn Groups.explain(self, a: read K, b: read K) -> List<Statement<K, L>> {
+pub fn Groups.explain(self, a: K, b: K) -> List<Statement<K, L>> {
   if @are_same(a, b) { return @quote(@sameness_reasons(a, b)) }
   if @separation(a, b) is some(number) { return @quote(@separation_reasons(number, a, b)) }
   if @labels_clash(a, b) { @quote(@clash_reasons(a, b)) } else { [] }
 }
 
 // Returns the labels that a key's group may take, or none if it hasn't been restricted.
-pub fn Groups.permitted(self, key: read K) -> read Set<L>? { @labels.of(try @root(key)) }
+pub fn Groups.permitted(self, key: K) -> read Set<L>? { @labels.of(try @root(key)) }
 
 // Says whether a key's group may take a label.
-pub fn Groups.permits(self, key: read K, label: read L) -> Bool {
+pub fn Groups.permits(self, key: K, label: L) -> Bool {
   root = @root(key) else return true
   @labels.permits(root, label)
 }
 
 // Returns the keys in a key's group, oldest first.
-pub fn Groups.members(self, key: read K) -> List<K> {
+pub fn Groups.members(self, key: K) -> List<K> {
   node = @keys.position(key) else return [key]
   @partition.members(node).map(member => @keys.key_at(member))
 }
@@ -153,26 +153,47 @@ pub fn Groups.all(self) -> List<List<K>> {
   by_root.values()
 }
 
-fn Groups.are_same(self, a: read K, b: read K) -> Bool {
+// Returns the pairs of groups that are still undecided, naming each group by its oldest key. The
+// older of the two comes first, and the pairs are ordered by their newer group and then their
+// older.
+//
+// A thousand groups can make half a million pairs. With a limit, it stops after that many.
+pub fn Groups.undecided(self, limit: Size? = none) -> List<(K, K)> {
+  var pairs = List<(K, K)>(), oldest_nodes = Map<Size, Size>()
+  for node in 0..@keys.size {
+    root = @partition.root(node)
+    if oldest_nodes.has(root) { continue }
+    for other, other_node in oldest_nodes {
+      if limit == pairs.size { return pairs }
+      if @separations.between(root, other) is none and not @labels.clash(root, other) {
+        pairs.push((@keys.key_at(other_node), @keys.key_at(node)))
+      }
+    }
+
+    oldest_nodes[root] = node
+  }
+
+  pairs
+}
+
+fn Groups.are_same(self, a: K, b: K) -> Bool {
   a == b or (@root(a) is some(root) and @root(b) == root)
 }
 
 // Returns the number of a statement that separates two keys' groups, if any does.
-fn Groups.separation(self, a: read K, b: read K) -> Size? {
-  @separations.between(try @root(a), try @root(b))
-}
+fn Groups.separation(self, a: K, b: K) -> Size? { @separations.between(try @root(a), try @root(b)) }
 
-fn Groups.labels_clash(self, a: read K, b: read K) -> Bool {
+fn Groups.labels_clash(self, a: K, b: K) -> Bool {
   @root(a) is some(first) and @root(b) is some(second) and @labels.clash(first, second)
 }
 
-fn Groups.node(self, key: read K) -> Size {
+fn Groups.node(self, key: K) -> Size {
   @keys.position(key) else panic("a key that a statement names is known")
 }
 
-fn Groups.root(self, key: read K) -> Size? { @partition.root(try @keys.position(key)) }
+fn Groups.root(self, key: K) -> Size? { @partition.root(try @keys.position(key)) }
 
-fn Groups.node_or_add(edit self, key: read K) -> Size {
+fn Groups.node_or_add(edit self, key: K) -> Size {
   if @keys.position(key) is some(node) { return node }
   @keys.add(key)
   @partition.add()
@@ -180,7 +201,7 @@ fn Groups.node_or_add(edit self, key: read K) -> Size {
   @keys.size - 1
 }
 
-fn Groups.root_or_add(edit self, key: read K) -> Size {
+fn Groups.root_or_add(edit self, key: K) -> Size {
   node = @node_or_add(key)
   @partition.root(node)
 }

@@ -130,6 +130,33 @@ test "different groups may take the same label" {
   expect groups.permits("a", "person") and groups.permits("b", "person")
 }
 
+test "each undecided pair of groups is listed once, by their oldest keys" {
+  var groups = Groups<Text, Text>.new()
+  expect groups.undecided().is_empty()
+  for key in ["a", "b", "c", "d", "e"] { groups.add(key) }
+  groups.merge("e", "a")
+  groups.separate("e", "b")
+  groups.restrict("c", ["red"])
+  groups.restrict("d", ["blue"])
+  pairs = groups.undecided()
+  expect pairs == [("a", "c"), ("b", "c"), ("a", "d"), ("b", "d")]
+  limit = each(0..6)
+  expect groups.undecided(limit: limit) == pairs.first_items(limit)
+}
+
+test "a reviewer who takes one pair at a time isn't asked what follows" {
+  var groups = Groups<Int, Text>.new(), questions = 0
+  for key in 0..30 { groups.add(key) }
+  while groups.undecided(limit: 1) is [(a, b)] {
+    if a % 2 == b % 2 { groups.merge(a, b) } else { groups.separate(a, b) }
+    questions += 1
+  }
+
+  // After the first question, an even key takes one and an odd key takes two.
+  expect questions == 1 + 14 + 2 * 14
+  expect groups.all().size == 2
+}
+
 // Expects a statement to be refused, with nothing changed.
 fn Groups.refusal_of(edit self, statement: Statement<K, L>) -> Refusal<K, L> {
   before = copy self

@@ -18,7 +18,7 @@ pub fn Labels.new() -> Labels<L> { Labels { by_group: Map() } }
 // Returns a group's labels, or none if it may take any.
 pub fn Labels.of(self, group: Size) -> read Set<L>? { (try @by_group.get(group)).labels }
 
-pub fn Labels.permits(self, group: Size, label: read L) -> Bool {
+pub fn Labels.permits(self, group: Size, label: L) -> Bool {
   permitted = @by_group.get(group) else return true
   permitted.labels.has(label)
 }
@@ -70,4 +70,4 @@ fn Permitted.within(take self, other: Permitted<L>) -> Permitted<L> {
 }
 
 // Returns the number of a restriction that rules out a label that isn't permitted.
-fn Permitted.why_not(self, label: read L) -> Size { @struck.get(label) else @base }
+fn Permitted.why_not(self, label: L) -> Size { @struck.get(label) else @base }

@@ -17,14 +17,14 @@ fn Groups.quote(self, cited: Cited) -> List<Statement<K, L>> {
   cited.map(number => @statements[number])
 }
 
-fn Groups.sameness_reasons(self, a: read K, b: read K) -> Cited {
+fn Groups.sameness_reasons(self, a: K, b: K) -> Cited {
   var cited = Cited()
   @cite_merges(edit cited, a, b)
   cited
 }
 
 // Cites the given separation, and the merges that carry it over to a and b.
-fn Groups.separation_reasons(self, number: Size, a: read K, b: read K) -> Cited {
+fn Groups.separation_reasons(self, number: Size, a: K, b: K) -> Cited {
   :different(left, right) = @statements[number] else panic("only a separation separates groups")
   (near, far) = if @are_same(a, left) { (left, right) } else { (right, left) }
   var cited = Cited()
@@ -35,19 +35,19 @@ fn Groups.separation_reasons(self, number: Size, a: read K, b: read K) -> Cited 
 }
 
 // Cites restrictions that leave two keys' groups with no label in common.
-fn Groups.clash_reasons(self, a: read K, b: read K) -> Cited {
+fn Groups.clash_reasons(self, a: K, b: K) -> Cited {
   numbers = @labels.behind_clash(@partition.root(@node(a)), @partition.root(@node(b)))
   @restriction_reasons(numbers, a, b)
 }
 
 // Cites restrictions that keep a key's group from taking any of some labels.
-fn Groups.exclusion_reasons(self, key: read K, labels: [L]) -> Cited {
+fn Groups.exclusion_reasons(self, key: K, labels: [L]) -> Cited {
   if labels.is_empty() { return Cited() }
   @restriction_reasons(@labels.ruling_out(@partition.root(@node(key)), labels), key, key)
 }
 
 // Cites the given restrictions, and the merges that carry each over to a or b.
-fn Groups.restriction_reasons(self, numbers: [Size], a: read K, b: read K) -> Cited {
+fn Groups.restriction_reasons(self, numbers: [Size], a: K, b: K) -> Cited {
   var cited = Cited()
   for number in Set.of(numbers) {
     :one_of(key, _) = @statements[number] else panic("only a restriction rules out a label")
@@ -59,7 +59,7 @@ fn Groups.restriction_reasons(self, numbers: [Size], a: read K, b: read K) -> Ci
 }
 
 // Cites the merges that lead from one key to another in its group.
-fn Groups.cite_merges(self, edit cited: Cited, start: read K, end: read K) {
+fn Groups.cite_merges(self, edit cited: Cited, start: K, end: K) {
   if start == end { return }
   for link in @partition.chain(@node(start), @node(end)) { cited.add(link.statement) }
 }
