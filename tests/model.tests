@@ -1,0 +1,166 @@
+// Compares the package with a slow model that works everything out afresh from the statements.
+import random
+import ../apart { Conflict, Groups, Refusal, Statement, Verdict }
+
+type Said = Statement<Int, Int>
+
+// Restrictions only name labels below this, so it stands for every label that none of them names.
+const label_count = 6
+
+// The keys that some merges connect to a key.
+fn group(said: [Said], key: Int) -> Set<Int> {
+  var found = Set.of([key])
+  loop {
+    size = found.size
+    for statement in said {
+      if statement is :same(a, b) and (found.has(a) or found.has(b)) { found.extend([a, b]) }
+    }
+
+    if found.size == size { return found }
+  }
+}
+
+fn has_separated_pair(said: [Said], keys: Set<Int>) -> Bool {
+  said.any(statement => statement is :different(a, b) and keys.has(a) and keys.has(b))
+}
+
+fn shared_labels(said: [Said], keys: Set<Int>) -> Set<Int> {
+  var labels = Set.of(List.filled_by(label_count + 1, label => label))
+  for statement in said {
+    if statement is :one_of(key, allowed) and keys.has(key) { labels.retain(it => allowed.has(it)) }
+  }
+
+  labels
+}
+
+fn keys_of(statement: Said) -> List<Int> {
+  match statement {
+    :same(a, b) | :different(a, b) => [a, b]
+    :one_of(key, _) => [key]
+  }
+}
+
+// What would be wrong with the group that a new statement is about.
+fn conflict(said: [Said], statement: Said) -> Conflict? {
+  all = said + [statement]
+  keys = group(all, keys_of(statement)[0])
+  if has_separated_pair(all, keys) {
+    return if statement is :same(_, _) { :separated } else { :already_same }
+  }
+
+  if shared_labels(all, keys).is_empty() { :no_label_left } else { none }
+}
+
+fn verdict(said: [Said], a: Int, b: Int) -> Verdict {
+  if group(said, a).has(b) { return :same }
+  if conflict(said, :same(a, b)) is none { :undecided } else { :different }
+}
+
+// Reasons have to be earlier statements, and to be enough by themselves.
+fn expect_justified(said: [Said], statement: Said, because: [Said]) {
+  expect because.all(reason => said.has(reason))
+  expect conflict(because, statement) == conflict(said, statement)
+}
+
+fn refusal_of(edit groups: Groups<Int, Int>, statement: Said) -> Refusal<Int, Int>? {
+  groups.record(statement) catch refusal { return refusal }
+  none
+}
+
+fn expect_pair_agrees(groups: Groups<Int, Int>, said: [Said], a: Int, b: Int) {
+  because = groups.explain(a, b)
+  expected = verdict(said, a, b)
+  expect groups.classify(a, b) == expected
+  match expected {
+    :same => expect_justified(said, :different(a, b), because)
+    :different => expect_justified(said, :same(a, b), because)
+    :undecided => expect because.is_empty()
+  }
+}
+
+fn expect_key_agrees(groups: Groups<Int, Int>, said: [Said], key: Int) {
+  keys = group(said, key)
+  labels = shared_labels(said, keys)
+  expect Set.of(groups.members(key)) == keys and groups.members(key).size == keys.size
+  for label in 0..=label_count { expect groups.permits(key, label) == labels.has(label) }
+  match groups.permitted(key) {
+    some(permitted) => expect permitted == labels
+    none => expect labels.has(label_count)
+  }
+}
+
+fn expect_lists_agree(groups: Groups<Int, Int>, said: [Said]) {
+  known = Set.of(said.flat_map(keys_of)).keys()
+  var all = List<List<Int>>(), undecided = List<(Int, Int)>()
+  for key in known {
+    if all.any(members => members.has(key)) { continue }
+    for older in all {
+      if verdict(said, older[0], key) == :undecided { undecided.push((older[0], key)) }
+    }
+
+    keys = group(said, key)
+    all.push(known.filter(other => keys.has(other)))
+  }
+
+  expect groups.statements == said and groups.all() == all and groups.undecided() == undecided
+}
+
+fn expect_agreement(statements: [Said], key_count: Int) {
+  var groups = Groups<Int, Int>.new(), said = List<Said>()
+  for statement in statements {
+    before = copy groups
+    refusal = refusal_of(edit groups, statement)
+    expect refusal?.conflict == conflict(said, statement)
+    if refusal is some(refused) {
+      expect refused.statement == statement
+      expect_justified(said, statement, refused.because)
+      expect groups.statements == before.statements and groups.all() == before.all()
+    } else {
+      said.push(statement)
+    }
+
+    for key in keys_of(statement) { expect_key_agrees(groups, said, key) }
+  }
+
+  expect_lists_agree(groups, said)
+
+  // The last key is one that no statement names.
+  for a in 0..=key_count {
+    expect_key_agrees(groups, said, a)
+    for b in 0..=key_count { expect_pair_agrees(groups, said, a, b) }
+  }
+}
+
+type SmallKey = Int where 0 <= it < 5
+type Label = Int where 0 <= it < label_count
+type Step = same(SmallKey, SmallKey) | different(SmallKey, SmallKey) | one_of(SmallKey, List<Label>)
+
+fn statement_of(step: Step) -> Said {
+  match step {
+    :same(a, b) => :same(a, b)
+    :different(a, b) => :different(a, b)
+    :one_of(key, labels) => :one_of(key, labels.map(label => Int(label)))
+  }
+}
+
+test "a few keys agree with the model" (steps: List<Step>) {
+  expect_agreement(steps.map(statement_of), 5)
+}
+
+// Generated steps seldom make deep trees, or groups that lose their labels a few at a time.
+test "longer reviews agree with the model" {
+  key_count = 20
+  var rng = random.new(each(0..60)), statements = List<Said>()
+  for _ in 0..45 {
+    a = rng.below(key_count)
+    b = rng.below(key_count)
+    labels = List.filled_by(label_count + 1, _ => rng.below(label_count))
+    statements.push(match rng.below(8) {
+      0 => :different(a, b)
+      1..=3 => :one_of(a, labels)
+      else => :same(a, b)
+    })
+  }
+
+  expect_agreement(statements, key_count)
+}
