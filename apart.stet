@@ -4,6 +4,7 @@ pub module
 
 part reasons
 
+import ./clash { Choice }
 import ./labels { Labels }
 import ./partition { Joined, Link, Partition }
 import ./separations { Separations }

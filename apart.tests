@@ -121,6 +121,15 @@ test "a restriction has to leave a label" {
   expect groups.refusal_of(:one_of("unknown", [])).because.is_empty()
 }
 
+test "a restriction that the others make needless isn't cited" {
+  var groups = Groups<Text, Text>.new()
+  groups.restrict("a", ["red", "green"])
+  groups.restrict("a", ["red", "blue"])
+  groups.restrict("b", ["green", "pink"])
+  expect groups.explain("a", "b")
+    == [:one_of("a", ["red", "blue"]), :one_of("b", ["green", "pink"])]
+}
+
 test "different groups may take the same label" {
   var groups = Groups<Text, Text>.new()
   groups.restrict("a", ["person"])

@@ -37,25 +37,33 @@ fn Groups.separation_reasons(self, number: Size, a: K, b: K) -> Cited {
 // Cites restrictions that leave two keys' groups with no label in common.
 fn Groups.clash_reasons(self, a: K, b: K) -> Cited {
   numbers = @labels.behind_clash(@partition.root(@node(a)), @partition.root(@node(b)))
-  @restriction_reasons(numbers, a, b)
+  @restriction_reasons(numbers, :any_label, a, b)
 }
 
 // Cites restrictions that keep a key's group from taking any of some labels.
 fn Groups.exclusion_reasons(self, key: K, labels: [L]) -> Cited {
   if labels.is_empty() { return Cited() }
-  @restriction_reasons(@labels.ruling_out(@partition.root(@node(key)), labels), key, key)
+  numbers = @labels.ruling_out(@partition.root(@node(key)), labels)
+  @restriction_reasons(numbers, :only(Set.of(labels)), key, key)
 }
 
-// Cites the given restrictions, and the merges that carry each over to a or b.
-fn Groups.restriction_reasons(self, numbers: [Size], a: K, b: K) -> Cited {
+// Of some restrictions that rule out the wanted labels, cites the ones that are needed, and the
+// merges that carry each over to a or b.
+fn Groups.restriction_reasons(self, numbers: [Size], wanted: Choice<L>, a: K, b: K) -> Cited {
+  distinct = Set.of(numbers).into_list()
   var cited = Cited()
-  for number in Set.of(numbers) {
-    :one_of(key, _) = @statements[number] else panic("only a restriction rules out a label")
+  for at in clash.needed(distinct.map(number => @restriction(number).1), wanted) {
+    (key, _) = @restriction(distinct[at])
     @cite_merges(edit cited, if @are_same(a, key) { a } else { b }, key)
-    cited.add(number)
+    cited.add(distinct[at])
   }
 
   cited
+}
+
+fn Groups.restriction(self, number: Size) -> (K, List<L>) {
+  :one_of(key, labels) = @statements[number] else panic("only a restriction rules out a label")
+  (key, labels)
 }
 
 // Cites the merges that lead from one key to another in its group.

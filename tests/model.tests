@@ -56,10 +56,13 @@ fn verdict(said: [Said], a: Int, b: Int) -> Verdict {
   if conflict(said, :same(a, b)) is none { :undecided } else { :different }
 }
 
-// Reasons have to be earlier statements, and to be enough by themselves.
+// Reasons have to be earlier statements, and to be enough by themselves, with none to spare.
 fn expect_justified(said: [Said], statement: Said, because: [Said]) {
   expect because.all(reason => said.has(reason))
   expect conflict(because, statement) == conflict(said, statement)
+  for at in 0..because.size {
+    expect conflict(because[..at] + because[at + 1..], statement) is none
+  }
 }
 
 fn refusal_of(edit groups: Groups<Int, Int>, statement: Said) -> Refusal<Int, Int>? {
