@@ -2,7 +2,7 @@
 
 pub module
 
-part reasons
+part reasons, wording
 
 import ./clash { Choice }
 import ./labels { Labels }

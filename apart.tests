@@ -166,6 +166,31 @@ test "a reviewer who takes one pair at a time isn't asked what follows" {
   expect groups.all().size == 2
 }
 
+test "a refusal prints with its reasons" {
+  var groups = Groups<Int, Text>.new()
+  groups.merge(1, 2)
+  groups.separate(2, 3)
+  groups.restrict(1, ["red", "blue"])
+  expect "{groups.refusal_of(:same(1, 3))}"
+    == "can't accept that 1 is the same as 3, as it would join keys that are separated: "
+      + "1 is the same as 2; 2 is different from 3"
+  expect "{groups.refusal_of(:one_of(1, ["pink"]))}"
+    == "can't accept that 1 is one of [pink], as it would leave no permitted label: "
+      + "1 is one of [red, blue]"
+  expect "{groups.refusal_of(:different(4, 4))}"
+    == "can't accept that 4 is different from 4, as it would split a group"
+}
+
+// Keys and labels needn't be printable.
+type Opaque { id: Int }
+
+test "records work as keys and labels" {
+  var groups = Groups<Opaque, Opaque>.new()
+  groups.restrict(Opaque { id: 1 }, [Opaque { id: 8 }])
+  groups.restrict(Opaque { id: 2 }, [Opaque { id: 9 }])
+  expect groups.refusal_of(:same(Opaque { id: 1 }, Opaque { id: 2 })).because.size == 2
+}
+
 // Expects a statement to be refused, with nothing changed.
 fn Groups.refusal_of(edit self, statement: Statement<K, L>) -> Refusal<K, L> {
   before = copy self

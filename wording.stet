@@ -1,0 +1,26 @@
+// How statements and refusals print.
+part of apart
+
+pub Statement<K: Shown, L: Shown> is Shown {
+  fn text(self) -> Text {
+    match self {
+      :same(a, b) => "{a} is the same as {b}"
+      :different(a, b) => "{a} is different from {b}"
+      :one_of(key, labels) => "{key} is one of [{labels.map(label => "{label}").join(", ")}]"
+    }
+  }
+}
+
+pub Refusal<K: Shown, L: Shown> is Shown {
+  fn text(self) -> Text {
+    problem = match @conflict {
+      :separated => "it would join keys that are separated"
+      :already_same => "it would split a group"
+      :no_label_left => "it would leave no permitted label"
+    }
+
+    summary = "can't accept that {@statement}, as {problem}"
+    if @because.is_empty() { return summary }
+    "{summary}: {@because.map(reason => "{reason}").join("; ")}"
+  }
+}
