@@ -1,0 +1,38 @@
+// Sorts the duplicates out of an address book, asking only what doesn't already follow.
+import apart { Groups }
+
+// Stands in for the reviewer, who knows who each entry really is.
+const entries: List<(Text, Text)> = [
+  ("Ann Lee", "ann"),
+  ("A. Lee", "ann"),
+  ("Anna Lee", "anna"),
+  ("Lee, Ann", "ann"),
+  ("Lee & Co", "firm"),
+  ("Lee and Company", "firm"),
+]
+
+fn review(edit book: Groups<Text, Text>) {
+  identity = Map.of_pairs(entries)
+  while book.undecided(limit: 1) is [(a, b)] {
+    is_same = identity[a] == identity[b]
+    Console.print("Is {a} the same as {b}? {if is_same { "Yes" } else { "No" }}")
+    if is_same { book.merge(a, b) } else { book.separate(a, b) }
+  }
+}
+
+fn main() {
+  var book = Groups<Text, Text>.new()
+  for (name, _) in entries { book.add(name) }
+  book.restrict("A. Lee", ["person"])
+  book.restrict("Lee & Co", ["company", "charity"])
+  book.restrict("Lee and Company", ["company"])
+  review(edit book)
+
+  Console.print("\nThe groups are:")
+  for group in book.all() { Console.print("  {group.join(" = ")}") }
+
+  Console.print("\nNobody was asked whether Lee, Ann is Lee and Company, because:")
+  for reason in book.explain("Lee, Ann", "Lee and Company") { Console.print("  {reason}") }
+
+  book.merge("A. Lee", "Anna Lee") catch refusal { Console.print("\nRefused: {refusal}") }
+}
