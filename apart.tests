@@ -195,7 +195,8 @@ test "records work as keys and labels" {
 fn Groups.refusal_of(edit self, statement: Statement<K, L>) -> Refusal<K, L> {
   before = copy self
   @record(statement) catch refusal {
-    expect self == before
+    expect @statements == before.statements and @all() == before.all()
+    expect @separations == before.separations and @labels == before.labels
     return refusal
   }
 

@@ -4,7 +4,24 @@
 // made it. The lighter of two trees goes under the heavier, which keeps a tree's height within the
 // logarithm of its weight.
 
-pub type Partition { nodes: List<Node> = [] }
+pub type Partition {
+  nodes: List<Node> = [],
+  // Each node's root.
+  pub readonly roots: ProofOnly<List<Size>> = proof_only([]),
+  // Every link that has been joined, facing each way.
+  pub readonly links: ProofOnly<List<Link>> = proof_only([]),
+}
+  claim @roots.size == @nodes.size
+  claim every root in @roots { root < @roots.size }
+  claim every at, node in @nodes {
+    match node.edge {
+      none => @roots[at] == at
+      some(edge) => edge.parent < @roots.size and @roots[edge.parent] == @roots[at]
+    }
+  }
+  claim every node in @nodes {
+    if node.edge is some(edge) { @links.has(edge.link) and @links.has(edge.link.reversed()) }
+  }
 
 type Node {
   edge: Edge? = none,
@@ -20,34 +37,64 @@ type Edge { parent: Size, link: Link }
 // Two nodes that were joined, and the number of the statement that joined them.
 pub data Link { start: Size, end: Size, statement: Size }
 
-fn Link.reversed(self) -> Link { Link { start: @end, end: @start, statement: @statement } }
+pub fn Link.reversed(self) -> Link { Link { start: @end, end: @start, statement: @statement } }
 
 // The roots of two sets that were joined. The kept one is the root of the result.
 pub data Joined { kept: Size, absorbed: Size }
 
-pub fn Partition.new() -> Partition { Partition {} }
+pub fn Partition.new() -> Partition {
+  claim result.roots.size == 0 and result.links.size == 0
+
+  Partition {}
+}
 
 // Adds the next node, in a set of its own.
-pub fn Partition.add(edit self) { @nodes.push(Node { next: @nodes.size }) }
+pub fn Partition.add(edit self) {
+  claim @roots == old @roots + [old @roots.size] and @links == old @links
+
+  node: Size = @nodes.size
+  @nodes.push(Node { next: node })
+  @roots = proof_only(@roots + [node])
+}
 
 pub fn Partition.root(self, node: Size) -> Size {
+  claim node < @roots.size and result == @roots[node]
+
   var at = node
-  while @nodes[at].edge is some(edge) { at = edge.parent }
+  while @nodes[at].edge is some(edge) {
+    invariant at == node or (node < @roots.size and at < @roots.size and @roots[at] == @roots[node])
+
+    at = edge.parent
+  }
+
   at
 }
 
 // Notes that a set has one more thing to move if it's absorbed. Being absorbed at least doubles a
 // weight, so nothing is moved more than a logarithmic number of times.
-pub fn Partition.add_weight(edit self, root: Size) { @nodes[root].weight += 1 }
+pub fn Partition.add_weight(edit self, root: Size) {
+  claim @roots == old @roots and @links == old @links
+
+  @nodes[root].weight += 1
+}
 
 // Joins two different sets. The link's statement has to be later than that of any other join.
 pub fn Partition.join(edit self, link: Link) -> Joined {
+  proved require link.start < @roots.size and link.end < @roots.size
+  proved require @roots[link.start] != @roots[link.end]
+  spec ends = ((old @roots)[link.start], (old @roots)[link.end])
+  claim (result.kept, result.absorbed) == ends or (result.absorbed, result.kept) == ends
+  claim @roots == (old @roots).map(root => if root == result.absorbed { result.kept } else { root })
+  claim @links == old @links + [link, link.reversed()]
+
   is_start_lighter = @nodes[@root(link.start)].weight < @nodes[@root(link.end)].weight
   upward = if is_start_lighter { link } else { link.reversed() }
   absorbed = @root(upward.start)
   kept = @root(upward.end)
   @nodes[absorbed].edge = Edge { parent: kept, link: upward }
   @nodes[kept].weight += @nodes[absorbed].weight
+  @roots = proof_only(@roots.map(root => if root == absorbed { kept } else { root }))
+  @links = proof_only(@links + [link, link.reversed()])
 
   // Exchanging two successors makes one ring out of two.
   after_kept = @nodes[kept].next
@@ -73,8 +120,15 @@ pub fn Partition.members(self, node: Size) -> List<Size> {
 // The join that connected two nodes lies on the way between them, and splits it into two shorter
 // ways. So the work depends on the length of the answer, and not on the size of the set.
 pub fn Partition.chain(self, start: Size, end: Size) -> List<Link> {
+  claim leads(result, start, end)
+  claim every link in result { @links.has(link) }
+
   var chain = List<Link>(), ahead = List<Link>(), at = start
   loop {
+    invariant leads(chain, start, at)
+    invariant every link in chain { @links.has(link) }
+    invariant every link in ahead { @links.has(link) }
+
     goal = ahead.last()?.start else end
     if at != goal {
       ahead.push(@connecting_link(at, goal))
@@ -90,6 +144,8 @@ pub fn Partition.chain(self, start: Size, end: Size) -> List<Link> {
 // edge between them in the tree. Edges get newer toward the root, so climbing the older edge each
 // time reaches that one last.
 fn Partition.connecting_link(self, start: Size, end: Size) -> Link {
+  claim @links.has(result)
+
   var left = start, right = end
   loop {
     is_left_older = @joined_at(left) < @joined_at(right)
@@ -106,4 +162,12 @@ fn Partition.connecting_link(self, start: Size, end: Size) -> Link {
 // come.
 fn Partition.joined_at(self, node: Size) -> Int {
   @nodes[node].edge?.link.statement else Int.max_value()
+}
+
+// Each link starts where the one before it ended.
+pub spec fn leads(chain: [Link], start: Size, end: Size) -> Bool {
+  if chain.size == 0 { return start == end }
+  chain[0].start == start
+    and chain[chain.size - 1].end == end
+    and every at in 1..chain.size { chain[at].start == chain[at - 1].end }
 }
