@@ -13,18 +13,57 @@ type Permitted<L: Key + Copy + Owned> {
   struck: Map<L, Size>,
 }
 
-pub fn Labels.new() -> Labels<L> { Labels { by_group: Map() } }
+// The number of a restriction that keeps a group from taking a label, or none if it may take it.
+pub spec fn Labels.blame(self, group: Size, label: L) -> Size? {
+  (try @by_group.get(group)).blame(label)
+}
+
+pub spec fn Labels.has_label(self, group: Size) -> Bool {
+  any label: L { @blame(group, label) is none }
+}
+
+spec fn Permitted.blame(self, label: L) -> Size? {
+  if @labels.has(label) { none } else { @struck.get(label) else @base }
+}
+
+// A label is ruled out if either side ruled it out, and for that side's reason.
+spec fn is_either(blame: Size?, first: Size?, second: Size?) -> Bool {
+  if blame is none { first is none and second is none } else { blame == first or blame == second }
+}
+
+pub fn Labels.new() -> Labels<L> {
+  claim every group: Size, label: L { result.blame(group, label) is none }
+
+  Labels { by_group: Map() }
+}
 
 // Returns a group's labels, or none if it may take any.
-pub fn Labels.of(self, group: Size) -> read Set<L>? { (try @by_group.get(group)).labels }
+pub fn Labels.of(self, group: Size) -> read Set<L>? {
+  claim every label: L {
+    (@blame(group, label) is none)
+      == (result is none or (result is some(labels) and labels.has(label)))
+  }
+
+  (try @by_group.get(group)).labels
+}
 
 pub fn Labels.permits(self, group: Size, label: L) -> Bool {
+  claim result == (@blame(group, label) is none)
+
   permitted = @by_group.get(group) else return true
   permitted.labels.has(label)
 }
 
 // Says whether two groups have no label in common.
 pub fn Labels.clash(self, a: Size, b: Size) -> Bool {
+  claim if result {
+    every label: L { @blame(a, label) is not none or @blame(b, label) is not none }
+  }
+
+  claim if not result and @has_label(a) and @has_label(b) {
+    any label: L { @blame(a, label) is none and @blame(b, label) is none }
+  }
+
   first = @by_group.get(a) else return false
   second = @by_group.get(b) else return false
   not first.labels.has_any(second.labels)
@@ -32,26 +71,64 @@ pub fn Labels.clash(self, a: Size, b: Size) -> Bool {
 
 // Takes away a group's labels other than the given ones.
 pub fn Labels.restrict(edit self, group: Size, labels: [L], statement: Size) {
+  claim every label: L {
+    is_either(
+      @blame(group, label),
+      (old self).blame(group, label),
+      if labels.has(label) { none } else { statement },
+    )
+  }
+
+  claim every other: Size, label: L {
+    other == group or @blame(other, label) == (old self).blame(other, label)
+  }
+
   @narrow(group, Permitted { labels: Set.of(labels), base: statement, struck: Map() })
 }
 
 // Hands one group's restrictions to another.
 pub fn Labels.transfer(edit self, absorbed: Size, kept: Size) {
+  require absorbed != kept
+  claim every label: L {
+    is_either(@blame(kept, label), (old self).blame(kept, label), (old self).blame(absorbed, label))
+  }
+
+  claim every label: L { @blame(absorbed, label) is none }
+  claim every other: Size, label: L {
+    other == kept or other == absorbed or @blame(other, label) == (old self).blame(other, label)
+  }
+
   if @by_group.swap_remove(absorbed) is some(inherited) { @narrow(kept, inherited) }
 }
 
 // Returns the numbers of restrictions on a group that rule out some labels, none of which it has.
 pub fn Labels.ruling_out(self, group: Size, labels: [L]) -> List<Size> {
+  claim every label in labels {
+    if @blame(group, label) is some(number) { result.has(number) }
+  }
+
   labels.map(label => @by_group[group].why_not(label))
 }
 
 // Returns the numbers of restrictions that rule out every label, for two groups that clash.
 pub fn Labels.behind_clash(self, a: Size, b: Size) -> List<Size> {
+  claim every label: L {
+    if (@blame(a, label) else @blame(b, label)) is some(number) { result.has(number) }
+  }
+
   first = @by_group[a]
   [first.base] + first.struck.values() + @ruling_out(b, first.labels.keys())
 }
 
 fn Labels.narrow(edit self, group: Size, take limit: Permitted<L>) {
+  claim every label: L {
+    is_either(@blame(group, label), (old self).blame(group, label), (old limit).blame(label))
+  }
+
+  claim every other: Size, label: L {
+    other == group or @blame(other, label) == (old self).blame(other, label)
+  }
+
   // Only the smaller set is visited. The larger is dropped, so it pays for the visit just once.
   @by_group[group] = match @by_group.swap_remove(group) {
     none => limit
@@ -61,6 +138,10 @@ fn Labels.narrow(edit self, group: Size, take limit: Permitted<L>) {
 }
 
 fn Permitted.within(take self, other: Permitted<L>) -> Permitted<L> {
+  claim every label: L {
+    result.blame(label) == ((old self).blame(label) else other.blame(label))
+  }
+
   var struck = take @struck, labels = Set<L>()
   for label in @labels {
     if other.labels.has(label) { labels.add(label) } else { struck[label] = other.why_not(label) }
