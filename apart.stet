@@ -2,7 +2,7 @@
 
 pub module
 
-part reasons, wording
+part reasons, rules, wording
 
 import ./clash { Choice }
 import ./labels { Labels }
@@ -40,8 +40,24 @@ pub type Groups<K: Key + Copy + Owned, L: Key + Copy + Owned> {
   separations: Separations,
   labels: Labels<L>,
 }
+  claim @partition.roots.size == @keys.size and @separations.size() == @keys.size
+  // The tables have everything that was said.
+  claim every statement in @statements { @has_applied(statement) }
+  // They have nothing else.
+  claim every first: Size, second: Size {
+    if @separations.entry(first, second) is some(number) { @separates(number, first, second) }
+  }
+  claim every group: Size, label: L {
+    if @labels.blame(group, label) is some(number) { @excludes(number, group, label) }
+  }
+  claim every link in @partition.links { @was_said(link) }
+  // No group is left without a label.
+  claim every group: Size { @labels.has_label(group) }
 
 pub fn Groups.new() -> Groups<K, L> {
+  claim result.statements.is_empty()
+  claim every a: K, b: K { result.are_together(a, b) == (a == b) }
+
   Groups {
     statements: [],
     keys: Set(),
@@ -52,10 +68,25 @@ pub fn Groups.new() -> Groups<K, L> {
 }
 
 // Makes a key known without saying anything about it. A statement does this for the keys it names.
-pub fn Groups.add(edit self, key: K) { _ = @node_or_add(key) }
+pub fn Groups.add(edit self, key: K) {
+  claim identical(@statements, old @statements) and @has_groups_of(old self)
+
+  _ = @node_or_add(key)
+}
 
 // Says that two keys are the same, which joins their groups. It's refused if they're different.
 pub fn Groups.merge(edit self, a: K, b: K) fails Refusal<K, L> {
+  claim fails == ((old self).are_separated(a, b) or not (old self).share_a_label(a, b))
+  claim if fails { identical(self, old self) }
+  claim if succeeds { @statements == old @statements + [:same(a, b)] }
+
+  // It joins these two groups, and no others.
+  claim if succeeds {
+    every x: K, y: K {
+      @are_together(x, y) == ((old self).are_together(x, y) or (old self).straddle(x, y, a, b))
+    }
+  }
+
   statement: Statement<K, L> = :same(a, b)
   if @separation(a, b) is some(number) {
     fail @refusal(statement, :separated, @separation_reasons(number, a, b))
@@ -66,16 +97,20 @@ pub fn Groups.merge(edit self, a: K, b: K) fails Refusal<K, L> {
   }
 
   link = Link { start: @node_or_add(a), end: @node_or_add(b), statement: @statements.size }
-  @statements.push(statement)
-  if @partition.root(link.start) == @partition.root(link.end) { return }
-  Joined { kept, absorbed } = @partition.join(link)
-  @separations.transfer(absorbed, kept)
-  @labels.transfer(absorbed, kept)
+  prove every x: K, y: K { @are_together(x, y) == (old self).are_together(x, y) }
+  proof shared_label_is_in_tables(self, a, b)
+  prove @share_a_label(a, b)
+  @join(link, statement)
 }
 
 // Says that two keys are different, which keeps their groups apart for good. It's refused if
 // they're the same.
 pub fn Groups.separate(edit self, a: K, b: K) fails Refusal<K, L> {
+  claim fails == (old self).are_together(a, b)
+  claim if fails { identical(self, old self) }
+  claim if succeeds { @statements == old @statements + [:different(a, b)] }
+  claim @has_groups_of(old self)
+
   statement: Statement<K, L> = :different(a, b)
   if @are_same(a, b) {
     fail @refusal(statement, :already_same, @sameness_reasons(a, b))
@@ -92,6 +127,11 @@ pub fn Groups.separate(edit self, a: K, b: K) fails Refusal<K, L> {
 // Says that a key's label is one of these, so its group loses any others. It's refused if the group
 // would have none left.
 pub fn Groups.restrict(edit self, key: K, labels: [L]) fails Refusal<K, L> {
+  claim succeeds == any label in labels { (old self).may_take(key, label) }
+  claim if fails { identical(self, old self) }
+  claim if succeeds { @statements == old @statements + [:one_of(key, labels)] }
+  claim @has_groups_of(old self)
+
   statement: Statement<K, L> = :one_of(key, labels)
   if not labels.any(label => @permits(key, label)) {
     fail @refusal(statement, :no_label_left, @exclusion_reasons(key, labels))
@@ -104,6 +144,9 @@ pub fn Groups.restrict(edit self, key: K, labels: [L]) fails Refusal<K, L> {
 
 // Makes a statement of any kind, such as one from another collection's `statements`.
 pub fn Groups.record(edit self, statement: Statement<K, L>) fails Refusal<K, L> {
+  claim if fails { identical(self, old self) }
+  claim if succeeds { @statements == old @statements + [statement] }
+
   match statement {
     :same(a, b) => @merge(a, b)
     :different(a, b) => @separate(a, b)
@@ -114,6 +157,10 @@ pub fn Groups.record(edit self, statement: Statement<K, L>) fails Refusal<K, L> 
 // Says what follows about two keys from the statements so far. They're different if their groups
 // are separated or have no label in common.
 pub fn Groups.classify(self, a: K, b: K) -> Verdict {
+  claim (result == :same) == @are_together(a, b)
+  claim (result == :different) == (@are_separated(a, b) or not @share_a_label(a, b))
+
+  proof shared_label_is_in_tables(self, a, b)
   if @are_same(a, b) { return :same }
   if @separation(a, b) is not none or @labels_clash(a, b) { :different } else { :undecided }
 }
@@ -130,10 +177,18 @@ pub fn Groups.explain(self, a: K, b: K) -> List<Statement<K, L>> {
 }
 
 // Returns the labels that a key's group may take, or none if it hasn't been restricted.
-pub fn Groups.permitted(self, key: K) -> read Set<L>? { @labels.of(try @root(key)) }
+pub fn Groups.permitted(self, key: K) -> read Set<L>? {
+  claim every label: L {
+    @may_take(key, label) == (result is none or (result is some(labels) and labels.has(label)))
+  }
+
+  @labels.of(try @root(key))
+}
 
 // Says whether a key's group may take a label.
 pub fn Groups.permits(self, key: K, label: L) -> Bool {
+  claim result == @may_take(key, label)
+
   root = @root(key) else return true
   @labels.permits(root, label)
 }
@@ -177,14 +232,55 @@ pub fn Groups.undecided(self, limit: Size? = none) -> List<(K, K)> {
   pairs
 }
 
+// Accepts a merge of two known keys that aren't different.
+fn Groups.join(edit self, link: Link, take statement: Statement<K, L>) {
+  spec first = (old @partition).roots[link.start]
+  spec second = (old @partition).roots[link.end]
+  proved require link.start < @keys.size
+    and link.end < @keys.size
+    and link.statement == @statements.size
+  proved require statement is :same(a, b)
+    and @keys.position(a) == link.start
+    and @keys.position(b) == link.end
+  proved require any label: L {
+    @labels.blame(first, label) is none and @labels.blame(second, label) is none
+  }
+
+  claim @statements == old @statements + [old statement]
+  claim every key: K { (@group(key) is none) == ((old self).group(key) is none) }
+  claim every x: K, y: K {
+    (@group(x) == @group(y))
+      == ((old self).group(x) == (old self).group(y)
+        or ((old self).group(x) == first and (old self).group(y) == second)
+        or ((old self).group(x) == second and (old self).group(y) == first))
+  }
+
+  @statements.push(statement)
+  if @partition.root(link.start) == @partition.root(link.end) { return }
+  Joined { kept, absorbed } = @partition.join(link)
+  @separations.transfer(absorbed, kept)
+  @labels.transfer(absorbed, kept)
+  prove @labels.has_label(kept)
+  prove @labels.has_label(absorbed)
+}
+
 fn Groups.are_same(self, a: K, b: K) -> Bool {
+  claim result == @are_together(a, b)
+
   a == b or (@root(a) is some(root) and @root(b) == root)
 }
 
 // Returns the number of a statement that separates two keys' groups, if any does.
-fn Groups.separation(self, a: K, b: K) -> Size? { @separations.between(try @root(a), try @root(b)) }
+fn Groups.separation(self, a: K, b: K) -> Size? {
+  claim (result is not none) == @are_separated(a, b)
+
+  @separations.between(try @root(a), try @root(b))
+}
 
 fn Groups.labels_clash(self, a: K, b: K) -> Bool {
+  claim result == not @share_a_label(a, b)
+
+  proof shared_label_is_in_tables(self, a, b)
   @root(a) is some(first) and @root(b) is some(second) and @labels.clash(first, second)
 }
 
@@ -192,9 +288,24 @@ fn Groups.node(self, key: K) -> Size {
   @keys.position(key) else panic("a key that a statement names is known")
 }
 
-fn Groups.root(self, key: K) -> Size? { @partition.root(try @keys.position(key)) }
+fn Groups.root(self, key: K) -> Size? {
+  claim result == @group(key)
+
+  @partition.root(try @keys.position(key))
+}
 
 fn Groups.node_or_add(edit self, key: K) -> Size {
+  claim @keys.position(key) == result and identical(@statements, old @statements)
+  claim @group(key) == ((old self).group(key) else old @keys.size)
+  claim every other: K {
+    other == key
+      or (@keys.position(other) == (old @keys).position(other)
+        and @group(other) == (old self).group(other))
+  }
+
+  claim identical(@labels, old @labels)
+  claim every a: Size, b: Size { @separations.entry(a, b) == (old @separations).entry(a, b) }
+
   if @keys.position(key) is some(node) { return node }
   @keys.add(key)
   @partition.add()

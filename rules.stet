@@ -1,0 +1,105 @@
+// The words that the claims on Groups use. None of this is compiled.
+part of apart
+
+// Two keys are in one group.
+pub spec fn Groups.are_together(self, a: K, b: K) -> Bool {
+  a == b or (@group(a) is not none and @group(a) == @group(b))
+}
+
+pub spec fn Groups.has_groups_of(self, other: Groups<K, L>) -> Bool {
+  every a: K, b: K { @are_together(a, b) == other.are_together(a, b) }
+}
+
+// One of x and y is in a's group, and the other is in b's.
+pub spec fn Groups.straddle(self, x: K, y: K, a: K, b: K) -> Bool {
+  (@are_together(x, a) and @are_together(y, b)) or (@are_together(x, b) and @are_together(y, a))
+}
+
+// Some key in a's group was said to differ from some key in b's.
+pub spec fn Groups.are_separated(self, a: K, b: K) -> Bool {
+  any statement in @statements { statement is :different(x, y) and @straddle(x, y, a, b) }
+}
+
+// Every restriction on a key's group names this label.
+pub spec fn Groups.may_take(self, key: K, label: L) -> Bool {
+  every statement in @statements {
+    if statement is :one_of(other, labels) and @are_together(key, other) { labels.has(label) }
+  }
+}
+
+pub spec fn Groups.share_a_label(self, a: K, b: K) -> Bool {
+  any label: L { @may_take(a, label) and @may_take(b, label) }
+}
+
+// Whatever has happened since, every accepted statement is still true.
+pub proof fn statements_stay_true<K: Key + Copy + Owned, L: Key + Copy + Owned>(
+  groups: Groups<K, L>,
+) {
+  claim every statement in groups.statements {
+    match statement {
+      :same(a, b) => groups.are_together(a, b)
+      :different(a, b) => not groups.are_together(a, b)
+      :one_of(key, labels) => any label in labels { groups.may_take(key, label) }
+    }
+  }
+}
+
+// The root of a key's group, or none if the key is unknown.
+spec fn Groups.group(self, key: K) -> Size? { @partition.roots.get(try @keys.position(key)) }
+
+// The tables have what a statement says.
+spec fn Groups.has_applied(self, statement: Statement<K, L>) -> Bool {
+  match statement {
+    :same(a, b) => @group(a) is not none and @group(a) == @group(b)
+    :different(a, b) => @group(a) is some(first)
+      and @group(b) is some(second)
+      and @separations.entry(first, second) is not none
+    :one_of(key, labels) => @group(key) is some(group)
+      and every label: L { labels.has(label) or @labels.blame(group, label) is not none }
+  }
+}
+
+// The statement with this number is a separation of these two groups.
+spec fn Groups.separates(self, number: Size, first: Size, second: Size) -> Bool {
+  number < @statements.size
+    and @statements[number] is :different(a, b)
+    and ((@group(a) == first and @group(b) == second)
+      or (@group(a) == second and @group(b) == first))
+}
+
+// The statement with this number is a restriction on this group, and doesn't name the label.
+spec fn Groups.excludes(self, number: Size, group: Size, label: L) -> Bool {
+  number < @statements.size
+    and @statements[number] is :one_of(key, labels)
+    and @group(key) == group
+    and not labels.has(label)
+}
+
+// A link's statement is a merge of its two ends.
+spec fn Groups.was_said(self, link: Link) -> Bool {
+  link.statement < @statements.size
+    and @statements[link.statement] is :same(a, b)
+    and ((@keys.position(a) == link.start and @keys.position(b) == link.end)
+      or (@keys.position(a) == link.end and @keys.position(b) == link.start))
+}
+
+proof fn shared_label_is_in_tables<K: Key + Copy + Owned, L: Key + Copy + Owned>(
+  groups: Groups<K, L>,
+  a: K,
+  b: K,
+) {
+  claim every key: K, label: L {
+    groups.may_take(key, label)
+      == not (groups.group(key) is some(group) and groups.labels.blame(group, label) is not none)
+  }
+
+  claim if groups.group(a) is some(first) and groups.group(b) is some(second) {
+    groups.share_a_label(a, b) == any label: L {
+      groups.labels.blame(first, label) is none and groups.labels.blame(second, label) is none
+    }
+  } else {
+    groups.share_a_label(a, b)
+  }
+
+  claim if groups.are_together(a, b) { groups.share_a_label(a, b) }
+}
