@@ -78,6 +78,7 @@ pub fn Groups.add(edit self, key: K) {
 pub fn Groups.merge(edit self, a: K, b: K) fails Refusal<K, L> {
   claim fails == ((old self).are_separated(a, b) or not (old self).share_a_label(a, b))
   claim if fails { identical(self, old self) }
+  claim if fails Refusal(refusal) { @disproves(refusal.because, :same(a, b)) }
   claim if succeeds { @statements == old @statements + [:same(a, b)] }
 
   // It joins these two groups, and no others.
@@ -108,6 +109,7 @@ pub fn Groups.merge(edit self, a: K, b: K) fails Refusal<K, L> {
 pub fn Groups.separate(edit self, a: K, b: K) fails Refusal<K, L> {
   claim fails == (old self).are_together(a, b)
   claim if fails { identical(self, old self) }
+  claim if fails Refusal(refusal) { @disproves(refusal.because, :different(a, b)) }
   claim if succeeds { @statements == old @statements + [:different(a, b)] }
   claim @has_groups_of(old self)
 
@@ -129,6 +131,7 @@ pub fn Groups.separate(edit self, a: K, b: K) fails Refusal<K, L> {
 pub fn Groups.restrict(edit self, key: K, labels: [L]) fails Refusal<K, L> {
   claim succeeds == any label in labels { (old self).may_take(key, label) }
   claim if fails { identical(self, old self) }
+  claim if fails Refusal(refusal) { @disproves(refusal.because, :one_of(key, labels)) }
   claim if succeeds { @statements == old @statements + [:one_of(key, labels)] }
   claim @has_groups_of(old self)
 
@@ -145,6 +148,7 @@ pub fn Groups.restrict(edit self, key: K, labels: [L]) fails Refusal<K, L> {
 // Makes a statement of any kind, such as one from another collection's `statements`.
 pub fn Groups.record(edit self, statement: Statement<K, L>) fails Refusal<K, L> {
   claim if fails { identical(self, old self) }
+  claim if fails Refusal(refusal) { @disproves(refusal.because, statement) }
   claim if succeeds { @statements == old @statements + [statement] }
 
   match statement {
@@ -171,6 +175,10 @@ pub fn Groups.classify(self, a: K, b: K) -> Verdict {
 // lead from a to b too, and one of them is a separation. For groups with no label in common,
 // they're restrictions, each after the merges that lead to it from a or b.
 pub fn Groups.explain(self, a: K, b: K) -> List<Statement<K, L>> {
+  claim if @are_together(a, b) { @disproves(result, :different(a, b)) }
+  claim if @are_separated(a, b) or not @share_a_label(a, b) { @disproves(result, :same(a, b)) }
+
+  proof shared_label_is_in_tables(self, a, b)
   if @are_same(a, b) { return @quote(@sameness_reasons(a, b)) }
   if @separation(a, b) is some(number) { return @quote(@separation_reasons(number, a, b)) }
   if @labels_clash(a, b) { @quote(@clash_reasons(a, b)) } else { [] }
@@ -273,6 +281,9 @@ fn Groups.are_same(self, a: K, b: K) -> Bool {
 // Returns the number of a statement that separates two keys' groups, if any does.
 fn Groups.separation(self, a: K, b: K) -> Size? {
   claim (result is not none) == @are_separated(a, b)
+  claim if result is some(number) {
+    number < @statements.size and @statements[number] is :different(x, y) and @straddle(x, y, a, b)
+  }
 
   @separations.between(try @root(a), try @root(b))
 }

@@ -10,14 +10,23 @@ fn Groups.refusal(
   conflict: Conflict,
   cited: Cited,
 ) -> Refusal<K, L> {
+  claim if @rules_out(cited, old statement) { @disproves(result.because, old statement) }
+
   Refusal { statement, conflict, because: @quote(cited) }
 }
 
 fn Groups.quote(self, cited: Cited) -> List<Statement<K, L>> {
+  claim every reason in result { @statements.has(reason) }
+  claim every world: World<K, L> {
+    if every reason in result { world.bears_out(reason) } { @hold_in(cited, world) }
+  }
+
   cited.map(number => @statements[number])
 }
 
 fn Groups.sameness_reasons(self, a: K, b: K) -> Cited {
+  claim @rules_out(result, :different(a, b))
+
   var cited = Cited()
   @cite_merges(edit cited, a, b)
   cited
@@ -25,6 +34,8 @@ fn Groups.sameness_reasons(self, a: K, b: K) -> Cited {
 
 // Cites the given separation, and the merges that carry it over to a and b.
 fn Groups.separation_reasons(self, number: Size, a: K, b: K) -> Cited {
+  claim @rules_out(result, :same(a, b))
+
   :different(left, right) = @statements[number] else panic("only a separation separates groups")
   (near, far) = if @are_same(a, left) { (left, right) } else { (right, left) }
   var cited = Cited()
@@ -36,12 +47,21 @@ fn Groups.separation_reasons(self, number: Size, a: K, b: K) -> Cited {
 
 // Cites restrictions that leave two keys' groups with no label in common.
 fn Groups.clash_reasons(self, a: K, b: K) -> Cited {
+  proved require not @share_a_label(a, b)
+  claim @rules_out(result, :same(a, b))
+
+  proof shared_label_is_in_tables(self, a, b)
   numbers = @labels.behind_clash(@partition.root(@node(a)), @partition.root(@node(b)))
+  prove any label: L { @may_take(a, label) }
   @restriction_reasons(numbers, :any_label, a, b)
 }
 
 // Cites restrictions that keep a key's group from taking any of some labels.
 fn Groups.exclusion_reasons(self, key: K, labels: [L]) -> Cited {
+  proved require every label in labels { not @may_take(key, label) }
+  claim @rules_out(result, :one_of(key, labels))
+
+  proof shared_label_is_in_tables(self, key, key)
   if labels.is_empty() { return Cited() }
   numbers = @labels.ruling_out(@partition.root(@node(key)), labels)
   @restriction_reasons(numbers, :only(Set.of(labels)), key, key)
@@ -50,12 +70,46 @@ fn Groups.exclusion_reasons(self, key: K, labels: [L]) -> Cited {
 // Of some restrictions that rule out the wanted labels, cites the ones that are needed, and the
 // merges that carry each over to a or b.
 fn Groups.restriction_reasons(self, numbers: [Size], wanted: Choice<L>, a: K, b: K) -> Cited {
+  proved require every label: L {
+    if wanted.has(label) {
+      any number in numbers { @omits(number, label) }
+    }
+  }
+
+  proved require any label: L { wanted.has(label) }
+  claim every world: World<K, L> {
+    if @hold_in(result, world) and world.agrees(a, b) {
+      world.things.get(a) is some(thing) and not wanted.has(thing.1)
+    }
+  }
+
   distinct = Set.of(numbers).into_list()
+  lists = distinct.map(number => @restriction(number).1)
+  prove every number in numbers { distinct.has(number) }
+  prove every at, number in distinct {
+    number < @statements.size and @statements[number] is :one_of(_, labels) and labels == lists[at]
+  }
+
+  prove clash.rules_out(lists, wanted)
+  needed = clash.needed(lists, wanted)
+  prove needed.size > 0
   var cited = Cited()
-  for at in clash.needed(distinct.map(number => @restriction(number).1), wanted) {
+  for done, at in needed {
+    invariant every world: World<K, L> {
+      if @hold_in(cited, world) and world.agrees(a, b) {
+        every earlier in 0..done {
+          world.things.get(a) is some(thing) and lists[needed[earlier]].has(thing.1)
+        }
+      }
+    }
+
+    spec before = cited
     (key, _) = @restriction(distinct[at])
     @cite_merges(edit cited, if @are_same(a, key) { a } else { b }, key)
     cited.add(distinct[at])
+    prove every world: World<K, L> {
+      if @hold_in(cited, world) { @hold_in(before, world) }
+    }
   }
 
   cited
@@ -68,6 +122,19 @@ fn Groups.restriction(self, number: Size) -> (K, List<L>) {
 
 // Cites the merges that lead from one key to another in its group.
 fn Groups.cite_merges(self, edit cited: Cited, start: K, end: K) {
+  claim every number in old cited { cited.has(number) }
+  claim every world: World<K, L> {
+    if @hold_in(cited, world) { world.agrees(start, end) }
+  }
+
   if start == end { return }
-  for link in @partition.chain(@node(start), @node(end)) { cited.add(link.statement) }
+  chain = @partition.chain(@node(start), @node(end))
+  for at, link in chain {
+    invariant every number in old cited { cited.has(number) }
+    invariant every world: World<K, L> {
+      if @hold_in(cited, world) and at > 0 { world.agrees(start, @keys.key_at(chain[at - 1].end)) }
+    }
+
+    cited.add(link.statement)
+  }
 }

@@ -44,6 +44,41 @@ pub proof fn statements_stay_true<K: Key + Copy + Owned, L: Key + Copy + Owned>(
   }
 }
 
+// A way that things could really be: for each key, the number of the thing that it stands for, and
+// that thing's label. It has nothing to do with how a Groups is stored.
+pub spec data World<K: Key + Copy + Owned, L: Key + Copy + Owned> { things: SpecMap<K, (Int, L)> }
+
+pub spec fn World.bears_out(self, statement: Statement<K, L>) -> Bool {
+  match statement {
+    :same(a, b) => @agrees(a, b)
+    :different(a, b) => not @agrees(a, b)
+    :one_of(key, labels) => @things.get(key) is some(thing) and labels.has(thing.1)
+  }
+}
+
+pub spec fn World.agrees(self, a: K, b: K) -> Bool { @things.get(a) == @things.get(b) }
+
+// The reasons are statements that were accepted, and wherever they're all true, this one is false.
+pub spec fn Groups.disproves(self, reasons: [Statement<K, L>], statement: Statement<K, L>) -> Bool {
+  (every reason in reasons { @statements.has(reason) }) and every world: World<K, L> {
+    if every reason in reasons { world.bears_out(reason) } { not world.bears_out(statement) }
+  }
+}
+
+// Every cited statement is true in this world.
+spec fn Groups.hold_in(self, cited: Cited, world: World<K, L>) -> Bool {
+  every number in cited {
+    number < @statements.size and world.bears_out(@statements[number])
+  }
+}
+
+// Wherever the cited statements are all true, this one is false.
+spec fn Groups.rules_out(self, cited: Cited, statement: Statement<K, L>) -> Bool {
+  every world: World<K, L> {
+    if @hold_in(cited, world) { not world.bears_out(statement) }
+  }
+}
+
 // The root of a key's group, or none if the key is unknown.
 spec fn Groups.group(self, key: K) -> Size? { @partition.roots.get(try @keys.position(key)) }
 
@@ -73,6 +108,10 @@ spec fn Groups.excludes(self, number: Size, group: Size, label: L) -> Bool {
     and @statements[number] is :one_of(key, labels)
     and @group(key) == group
     and not labels.has(label)
+}
+
+spec fn Groups.omits(self, number: Size, label: L) -> Bool {
+  number < @statements.size and @statements[number] is :one_of(_, labels) and not labels.has(label)
 }
 
 // A link's statement is a merge of its two ends.
