@@ -53,6 +53,8 @@ pub type Groups<K: Key + Copy + Owned, L: Key + Copy + Owned> {
   claim every link in @partition.links { @was_said(link) }
   // No group is left without a label.
   claim every group: Size { @labels.has_label(group) }
+  // No key is forgotten.
+  claim every pub method { @knows_keys_of(old self) }
 
 pub fn Groups.new() -> Groups<K, L> {
   claim result.statements.is_empty()
@@ -69,6 +71,7 @@ pub fn Groups.new() -> Groups<K, L> {
 
 // Makes a key known without saying anything about it. A statement does this for the keys it names.
 pub fn Groups.add(edit self, key: K) {
+  claim @knows(key)
   claim identical(@statements, old @statements) and @has_groups_of(old self)
 
   _ = @node_or_add(key)
@@ -223,11 +226,49 @@ pub fn Groups.all(self) -> List<List<K>> {
 //
 // A thousand groups can make half a million pairs. With a limit, it stops after that many.
 pub fn Groups.undecided(self, limit: Size? = none) -> List<(K, K)> {
+  claim every pair in result { @is_undecided(pair.0, pair.1) }
+  claim every later in 0..result.size {
+    every at in 0..later {
+      not @straddle(result[at].0, result[at].1, result[later].0, result[later].1)
+    }
+  }
+
+  claim if limit is some(most) { result.size <= most }
+  claim limit == result.size or every a: K, b: K {
+    if @knows(a) and @knows(b) and @is_undecided(a, b) {
+      any pair in result { @straddle(pair.0, pair.1, a, b) }
+    }
+  }
+
+  proof undecided_is_in_tables(self)
   var pairs = List<(K, K)>(), oldest_nodes = Map<Size, Size>()
   for node in 0..@keys.size {
+    invariant if limit is some(most) { pairs.size <= most }
+    invariant every root, oldest in oldest_nodes {
+      oldest < node and @partition.roots[oldest] == root
+    }
+
+    invariant every seen in 0..node { oldest_nodes.has(@partition.roots[seen]) }
+    invariant @are_open_and_distinct(pairs) and @lists_all_among(pairs, oldest_nodes)
+    invariant every pair in pairs {
+      @is_among(pair.0, oldest_nodes) and @is_among(pair.1, oldest_nodes)
+    }
+
     root = @partition.root(node)
     if oldest_nodes.has(root) { continue }
     for other, other_node in oldest_nodes {
+      invariant if limit is some(most) { pairs.size <= most }
+      invariant @are_open_and_distinct(pairs) and @lists_all_among(pairs, oldest_nodes)
+      invariant every pair in pairs {
+        @is_among(pair.0, oldest_nodes)
+          and (@is_among(pair.1, oldest_nodes)
+            or (@group(pair.1) == root and @group(pair.0) is some(done) and not _rest.has(done)))
+      }
+
+      invariant every done, _ in oldest_nodes {
+        if not _rest.has(done) and @is_open(done, root) { @lists(pairs, done, root) }
+      }
+
       if limit == pairs.size { return pairs }
       if @separations.between(root, other) is none and not @labels.clash(root, other) {
         pairs.push((@keys.key_at(other_node), @keys.key_at(node)))

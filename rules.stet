@@ -31,15 +31,29 @@ pub spec fn Groups.share_a_label(self, a: K, b: K) -> Bool {
   any label: L { @may_take(a, label) and @may_take(b, label) }
 }
 
-// Whatever has happened since, every accepted statement is still true.
+pub spec fn Groups.is_undecided(self, a: K, b: K) -> Bool {
+  not @are_together(a, b) and not @are_separated(a, b) and @share_a_label(a, b)
+}
+
+// The key has been added, or named by a statement.
+pub spec fn Groups.knows(self, key: K) -> Bool { @keys.has(key) }
+
+pub spec fn Groups.knows_keys_of(self, other: Groups<K, L>) -> Bool {
+  every key: K {
+    if other.knows(key) { @knows(key) }
+  }
+}
+
+// Whatever has happened since, every accepted statement is still true, and its keys are known.
 pub proof fn statements_stay_true<K: Key + Copy + Owned, L: Key + Copy + Owned>(
   groups: Groups<K, L>,
 ) {
   claim every statement in groups.statements {
     match statement {
-      :same(a, b) => groups.are_together(a, b)
-      :different(a, b) => not groups.are_together(a, b)
-      :one_of(key, labels) => any label in labels { groups.may_take(key, label) }
+      :same(a, b) => groups.are_together(a, b) and groups.knows(a) and groups.knows(b)
+      :different(a, b) => not groups.are_together(a, b) and groups.knows(a) and groups.knows(b)
+      :one_of(key, labels) => groups.knows(key)
+        and any label in labels { groups.may_take(key, label) }
     }
   }
 }
@@ -141,4 +155,57 @@ proof fn shared_label_is_in_tables<K: Key + Copy + Owned, L: Key + Copy + Owned>
   }
 
   claim if groups.are_together(a, b) { groups.share_a_label(a, b) }
+}
+
+// The groups with these roots are undecided.
+spec fn Groups.is_open(self, first: Size, second: Size) -> Bool {
+  first != second and @separations.entry(first, second) is none and any label: L {
+    @labels.blame(first, label) is none and @labels.blame(second, label) is none
+  }
+}
+
+// The pair has a key from each of these groups.
+spec fn Groups.names(self, pair: (K, K), first: Size?, second: Size?) -> Bool {
+  (@group(pair.0) == first and @group(pair.1) == second)
+    or (@group(pair.0) == second and @group(pair.1) == first)
+}
+
+spec fn Groups.lists(self, pairs: [(K, K)], first: Size, second: Size) -> Bool {
+  any pair in pairs { @names(pair, first, second) }
+}
+
+// The key's group is one of those that the map has.
+spec fn Groups.is_among(self, key: K, by_root: Map<Size, Size>) -> Bool {
+  @group(key) is some(root) and by_root.has(root)
+}
+
+spec fn Groups.lists_all_among(self, pairs: [(K, K)], by_root: Map<Size, Size>) -> Bool {
+  every first: Size, second: Size {
+    if by_root.has(first) and by_root.has(second) and @is_open(first, second) {
+      @lists(pairs, first, second)
+    }
+  }
+}
+
+spec fn Groups.are_open_and_distinct(self, pairs: [(K, K)]) -> Bool {
+  (every pair in pairs {
+    @group(pair.0) is some(first) and @group(pair.1) is some(second) and @is_open(first, second)
+  })
+    and every later in 0..pairs.size {
+      every at in 0..later {
+        not @names(pairs[at], @group(pairs[later].0), @group(pairs[later].1))
+      }
+    }
+}
+
+proof fn undecided_is_in_tables<K: Key + Copy + Owned, L: Key + Copy + Owned>(
+  groups: Groups<K, L>,
+) {
+  claim every a: K, b: K {
+    if groups.group(a) is some(first) and groups.group(b) is some(second) {
+      groups.is_undecided(a, b) == groups.is_open(first, second)
+    }
+  } by {
+    shared_label_is_in_tables(groups, a, b)
+  }
 }
