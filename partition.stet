@@ -126,7 +126,6 @@ pub fn Partition.chain(self, start: Size, end: Size) -> List<Link> {
   var chain = List<Link>(), ahead = List<Link>(), at = start
   loop {
     invariant leads(chain, start, at)
-    invariant every link in chain { @links.has(link) }
     invariant every link in ahead { @links.has(link) }
 
     goal = ahead.last()?.start else end

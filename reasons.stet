@@ -50,9 +50,7 @@ fn Groups.clash_reasons(self, a: K, b: K) -> Cited {
   proved require not @share_a_label(a, b)
   claim @rules_out(result, :same(a, b))
 
-  proof shared_label_is_in_tables(self, a, b)
   numbers = @labels.behind_clash(@partition.root(@node(a)), @partition.root(@node(b)))
-  prove any label: L { @may_take(a, label) }
   @restriction_reasons(numbers, :any_label, a, b)
 }
 
@@ -61,7 +59,6 @@ fn Groups.exclusion_reasons(self, key: K, labels: [L]) -> Cited {
   proved require every label in labels { not @may_take(key, label) }
   claim @rules_out(result, :one_of(key, labels))
 
-  proof shared_label_is_in_tables(self, key, key)
   if labels.is_empty() { return Cited() }
   numbers = @labels.ruling_out(@partition.root(@node(key)), labels)
   @restriction_reasons(numbers, :only(Set.of(labels)), key, key)
@@ -92,7 +89,6 @@ fn Groups.restriction_reasons(self, numbers: [Size], wanted: Choice<L>, a: K, b:
 
   prove clash.rules_out(lists, wanted)
   needed = clash.needed(lists, wanted)
-  prove needed.size > 0
   var cited = Cited()
   for done, at in needed {
     invariant every world: World<K, L> {

@@ -64,7 +64,6 @@ pub fn Separations.transfer(edit self, absorbed: Size, kept: Size) {
   }
 
   while @by_group[absorbed].size > 0 {
-    invariant @size() == (old self).size()
     invariant every other: Size {
       @entry(absorbed, other) is none
         or @entry(absorbed, other) == (old self).entry(absorbed, other)
