@@ -2,7 +2,7 @@
 
 pub module
 
-part reasons, rules, wording
+part reasons, rules, wording, proofs/tables
 
 import ./clash { Choice }
 import ./labels { Labels }

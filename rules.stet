@@ -78,134 +78,3 @@ pub spec fn Groups.disproves(self, reasons: [Statement<K, L>], statement: Statem
     if every reason in reasons { world.bears_out(reason) } { not world.bears_out(statement) }
   }
 }
-
-// Every cited statement is true in this world.
-spec fn Groups.hold_in(self, cited: Cited, world: World<K, L>) -> Bool {
-  every number in cited {
-    number < @statements.size and world.bears_out(@statements[number])
-  }
-}
-
-// Wherever the cited statements are all true, this one is false.
-spec fn Groups.rules_out(self, cited: Cited, statement: Statement<K, L>) -> Bool {
-  every world: World<K, L> {
-    if @hold_in(cited, world) { not world.bears_out(statement) }
-  }
-}
-
-// The root of a key's group, or none if the key is unknown.
-spec fn Groups.group(self, key: K) -> Size? { @partition.roots.get(try @keys.position(key)) }
-
-// The tables have what a statement says.
-spec fn Groups.has_applied(self, statement: Statement<K, L>) -> Bool {
-  match statement {
-    :same(a, b) => @group(a) is not none and @group(a) == @group(b)
-    :different(a, b) => @group(a) is some(first)
-      and @group(b) is some(second)
-      and @separations.entry(first, second) is not none
-    :one_of(key, labels) => @group(key) is some(group)
-      and every label: L { labels.has(label) or @labels.blame(group, label) is not none }
-  }
-}
-
-// The statement with this number is a separation of these two groups.
-spec fn Groups.separates(self, number: Size, first: Size, second: Size) -> Bool {
-  number < @statements.size
-    and @statements[number] is :different(a, b)
-    and ((@group(a) == first and @group(b) == second)
-      or (@group(a) == second and @group(b) == first))
-}
-
-// The statement with this number is a restriction on this group, and doesn't name the label.
-spec fn Groups.excludes(self, number: Size, group: Size, label: L) -> Bool {
-  number < @statements.size
-    and @statements[number] is :one_of(key, labels)
-    and @group(key) == group
-    and not labels.has(label)
-}
-
-spec fn Groups.omits(self, number: Size, label: L) -> Bool {
-  number < @statements.size and @statements[number] is :one_of(_, labels) and not labels.has(label)
-}
-
-// A link's statement is a merge of its two ends.
-spec fn Groups.was_said(self, link: Link) -> Bool {
-  link.statement < @statements.size
-    and @statements[link.statement] is :same(a, b)
-    and ((@keys.position(a) == link.start and @keys.position(b) == link.end)
-      or (@keys.position(a) == link.end and @keys.position(b) == link.start))
-}
-
-proof fn shared_label_is_in_tables<K: Key + Copy + Owned, L: Key + Copy + Owned>(
-  groups: Groups<K, L>,
-  a: K,
-  b: K,
-) {
-  claim every key: K, label: L {
-    groups.may_take(key, label)
-      == not (groups.group(key) is some(group) and groups.labels.blame(group, label) is not none)
-  }
-
-  claim if groups.group(a) is some(first) and groups.group(b) is some(second) {
-    groups.share_a_label(a, b) == any label: L {
-      groups.labels.blame(first, label) is none and groups.labels.blame(second, label) is none
-    }
-  } else {
-    groups.share_a_label(a, b)
-  }
-
-  claim if groups.are_together(a, b) { groups.share_a_label(a, b) }
-}
-
-// The groups with these roots are undecided.
-spec fn Groups.is_open(self, first: Size, second: Size) -> Bool {
-  first != second and @separations.entry(first, second) is none and any label: L {
-    @labels.blame(first, label) is none and @labels.blame(second, label) is none
-  }
-}
-
-// The pair has a key from each of these groups.
-spec fn Groups.names(self, pair: (K, K), first: Size?, second: Size?) -> Bool {
-  (@group(pair.0) == first and @group(pair.1) == second)
-    or (@group(pair.0) == second and @group(pair.1) == first)
-}
-
-spec fn Groups.lists(self, pairs: [(K, K)], first: Size, second: Size) -> Bool {
-  any pair in pairs { @names(pair, first, second) }
-}
-
-// The key's group is one of those that the map has.
-spec fn Groups.is_among(self, key: K, by_root: Map<Size, Size>) -> Bool {
-  @group(key) is some(root) and by_root.has(root)
-}
-
-spec fn Groups.lists_all_among(self, pairs: [(K, K)], by_root: Map<Size, Size>) -> Bool {
-  every first: Size, second: Size {
-    if by_root.has(first) and by_root.has(second) and @is_open(first, second) {
-      @lists(pairs, first, second)
-    }
-  }
-}
-
-spec fn Groups.are_open_and_distinct(self, pairs: [(K, K)]) -> Bool {
-  (every pair in pairs {
-    @group(pair.0) is some(first) and @group(pair.1) is some(second) and @is_open(first, second)
-  })
-    and every later in 0..pairs.size {
-      every at in 0..later {
-        not @names(pairs[at], @group(pairs[later].0), @group(pairs[later].1))
-      }
-    }
-}
-
-proof fn undecided_is_in_tables<K: Key + Copy + Owned, L: Key + Copy + Owned>(
-  groups: Groups<K, L>,
-) {
-  claim every a: K, b: K {
-    if groups.group(a) is some(first) and groups.group(b) is some(second) {
-      groups.is_undecided(a, b) == groups.is_open(first, second)
-    }
-  } by {
-    shared_label_is_in_tables(groups, a, b)
-  }
-}
