@@ -91,20 +91,20 @@ pub fn Groups.merge(edit self, a: K, b: K) fails Refusal<K, L> {
     }
   }
 
-  statement: Statement<K, L> = :same(a, b)
-  if @separation(a, b) is some(number) {
-    fail @refusal(statement, :separated, @separation_reasons(number, a, b))
-  }
-
-  if @labels_clash(a, b) {
-    fail @refusal(statement, :no_label_left, @clash_reasons(a, b))
-  }
-
-  link = Link { start: @node_or_add(a), end: @node_or_add(b), statement: @statements.size }
-  prove every x: K, y: K { @are_together(x, y) == (old self).are_together(x, y) }
+  // A new key is different from none, so a refusal never leaves one behind.
   proof shared_label_is_in_tables(self, a, b)
-  prove @share_a_label(a, b)
-  @join(link, statement)
+  _ = @node_or_add(a)
+  _ = @node_or_add(b)
+  prove @has_groups_of(old self)
+  prove @are_separated(a, b) == (old self).are_separated(a, b)
+  prove @share_a_label(a, b) == (old self).share_a_label(a, b)
+  if @try_join(a, b) { return }
+  prove (old self).knows(a) and (old self).knows(b)
+  if @separation(a, b) is some(number) {
+    fail @refusal(:same(a, b), :separated, @separation_reasons(number, a, b))
+  }
+
+  fail @refusal(:same(a, b), :no_label_left, @clash_reasons(a, b))
 }
 
 // Says that two keys are different, which keeps their groups apart for good. It's refused if
@@ -270,7 +270,7 @@ pub fn Groups.undecided(self, limit: Size? = none) -> List<(K, K)> {
       }
 
       if limit == pairs.size { return pairs }
-      if @separations.between(root, other) is none and not @labels.clash(root, other) {
+      if not @must_differ(root, other) {
         pairs.push((@keys.key_at(other_node), @keys.key_at(node)))
       }
     }
@@ -281,36 +281,43 @@ pub fn Groups.undecided(self, limit: Size? = none) -> List<(K, K)> {
   pairs
 }
 
-// Accepts a merge of two known keys that aren't different.
-fn Groups.join(edit self, link: Link, take statement: Statement<K, L>) {
-  spec first = (old @partition).roots[link.start]
-  spec second = (old @partition).roots[link.end]
-  proved require link.start < @keys.size
-    and link.end < @keys.size
-    and link.statement == @statements.size
-  proved require statement is :same(a, b)
-    and @keys.position(a) == link.start
-    and @keys.position(b) == link.end
-  proved require any label: L {
-    @labels.blame(first, label) is none and @labels.blame(second, label) is none
+// Accepts a merge of two known keys, or returns false if they're different.
+fn Groups.try_join(edit self, a: K, b: K) -> Bool {
+  claim result == (not (old self).are_separated(a, b) and (old self).share_a_label(a, b))
+  claim result or identical(self, old self)
+  claim if result { @statements == old @statements + [:same(a, b)] }
+  claim identical(@keys, old @keys)
+  claim if result {
+    every x: K, y: K {
+      @are_together(x, y) == ((old self).are_together(x, y) or (old self).straddle(x, y, a, b))
+    }
   }
 
-  claim @statements == old @statements + [old statement]
-  claim every key: K { (@group(key) is none) == ((old self).group(key) is none) }
-  claim every x: K, y: K {
-    (@group(x) == @group(y))
-      == ((old self).group(x) == (old self).group(y)
-        or ((old self).group(x) == first and (old self).group(y) == second)
-        or ((old self).group(x) == second and (old self).group(y) == first))
+  proof shared_label_is_in_tables(self, a, b)
+  link = Link { start: @node(a), end: @node(b), statement: @statements.size }
+  if @must_differ(@partition.root(link.start), @partition.root(link.end)) { return false }
+
+  @statements.push(:same(a, b))
+  Joined { kept, absorbed } = @partition.join(link) else return true
+  prove any label: L {
+    @labels.blame(kept, label) is none and @labels.blame(absorbed, label) is none
   }
 
-  @statements.push(statement)
-  if @partition.root(link.start) == @partition.root(link.end) { return }
-  Joined { kept, absorbed } = @partition.join(link)
   @separations.transfer(absorbed, kept)
   @labels.transfer(absorbed, kept)
   prove @labels.has_label(kept)
   prove @labels.has_label(absorbed)
+  prove every key: K {
+    @group(key)
+      == if (old self).group(key) == absorbed { some(kept) } else { (old self).group(key) }
+  }
+
+  true
+}
+
+// Says whether the groups with these roots can never be merged.
+fn Groups.must_differ(self, first: Size, second: Size) -> Bool {
+  @separations.between(first, second) is not none or @labels.clash(first, second)
 }
 
 fn Groups.are_same(self, a: K, b: K) -> Bool {
@@ -355,6 +362,7 @@ fn Groups.node_or_add(edit self, key: K) -> Size {
         and @group(other) == (old self).group(other))
   }
 
+  claim if (old self).knows(key) { identical(self, old self) }
   claim identical(@labels, old @labels)
   claim every a: Size, b: Size { @separations.entry(a, b) == (old @separations).entry(a, b) }
 

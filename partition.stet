@@ -78,19 +78,27 @@ pub fn Partition.add_weight(edit self, root: Size) {
   @nodes[root].weight += 1
 }
 
-// Joins two different sets. The link's statement has to be later than that of any other join.
-pub fn Partition.join(edit self, link: Link) -> Joined {
-  proved require link.start < @roots.size and link.end < @roots.size
-  proved require @roots[link.start] != @roots[link.end]
+// Joins the sets of a link's ends, or returns none if they're one set already. The link's statement
+// has to be later than that of any other join.
+pub fn Partition.join(edit self, link: Link) -> Joined? {
   spec ends = ((old @roots)[link.start], (old @roots)[link.end])
-  claim (result.kept, result.absorbed) == ends or (result.absorbed, result.kept) == ends
-  claim @roots == (old @roots).map(root => if root == result.absorbed { result.kept } else { root })
-  claim @links == old @links + [link, link.reversed()]
+  claim link.start < old @roots.size and link.end < old @roots.size
+  claim (result is none) == (ends.0 == ends.1)
+  claim match result {
+    none => identical(self, old self)
+    some(joined) => ((joined.kept, joined.absorbed) == ends
+        or (joined.absorbed, joined.kept) == ends)
+      and @roots
+        == (old @roots).map(root => if root == joined.absorbed { joined.kept } else { root })
+      and @links == old @links + [link, link.reversed()]
+  }
 
-  is_start_lighter = @nodes[@root(link.start)].weight < @nodes[@root(link.end)].weight
-  upward = if is_start_lighter { link } else { link.reversed() }
-  absorbed = @root(upward.start)
-  kept = @root(upward.end)
+  first = @root(link.start)
+  second = @root(link.end)
+  if first == second { return none }
+  is_first_lighter = @nodes[first].weight < @nodes[second].weight
+  (absorbed, kept) = if is_first_lighter { (first, second) } else { (second, first) }
+  upward = if is_first_lighter { link } else { link.reversed() }
   @nodes[absorbed].edge = Edge { parent: kept, link: upward }
   @nodes[kept].weight += @nodes[absorbed].weight
   @roots = proof_only(@roots.map(root => if root == absorbed { kept } else { root }))

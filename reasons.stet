@@ -47,8 +47,7 @@ fn Groups.separation_reasons(self, number: Size, a: K, b: K) -> Cited {
 
 // Cites restrictions that leave two keys' groups with no label in common.
 fn Groups.clash_reasons(self, a: K, b: K) -> Cited {
-  proved require not @share_a_label(a, b)
-  claim @rules_out(result, :same(a, b))
+  claim if not @share_a_label(a, b) { @rules_out(result, :same(a, b)) }
 
   numbers = @labels.behind_clash(@partition.root(@node(a)), @partition.root(@node(b)))
   @restriction_reasons(numbers, :any_label, a, b)
@@ -56,26 +55,23 @@ fn Groups.clash_reasons(self, a: K, b: K) -> Cited {
 
 // Cites restrictions that keep a key's group from taking any of some labels.
 fn Groups.exclusion_reasons(self, key: K, labels: [L]) -> Cited {
-  proved require every label in labels { not @may_take(key, label) }
-  claim @rules_out(result, :one_of(key, labels))
+  claim if every label in labels { not @may_take(key, label) } {
+    @rules_out(result, :one_of(key, labels))
+  }
 
   if labels.is_empty() { return Cited() }
   numbers = @labels.ruling_out(@partition.root(@node(key)), labels)
-  @restriction_reasons(numbers, :only(Set.of(labels)), key, key)
+  wanted: Choice<L> = :only(Set.of(labels))
+  prove wanted.has(labels[0])
+  prove if every label in labels { not @may_take(key, label) } { @omit_all(numbers, wanted) }
+  @restriction_reasons(numbers, wanted, key, key)
 }
 
 // Of some restrictions that rule out the wanted labels, cites the ones that are needed, and the
 // merges that carry each over to a or b.
 fn Groups.restriction_reasons(self, numbers: [Size], wanted: Choice<L>, a: K, b: K) -> Cited {
-  proved require every label: L {
-    if wanted.has(label) {
-      any number in numbers { @omits(number, label) }
-    }
-  }
-
-  proved require any label: L { wanted.has(label) }
   claim every world: World<K, L> {
-    if @hold_in(result, world) and world.agrees(a, b) {
+    if @omit_all(numbers, wanted) and @hold_in(result, world) and world.agrees(a, b) {
       world.things.get(a) is some(thing) and not wanted.has(thing.1)
     }
   }
@@ -87,7 +83,7 @@ fn Groups.restriction_reasons(self, numbers: [Size], wanted: Choice<L>, a: K, b:
     number < @statements.size and @statements[number] is :one_of(_, labels) and labels == lists[at]
   }
 
-  prove clash.rules_out(lists, wanted)
+  prove if @omit_all(numbers, wanted) { clash.rules_out(lists, wanted) }
   needed = clash.needed(lists, wanted)
   var cited = Cited()
   for done, at in needed {

@@ -1,4 +1,7 @@
 // Ties the words in rules.stet to the tables that a Groups keeps. None of this is compiled.
+//
+// Keep `proved require` out of this package. Each importer would have to prove it again for their
+// own types of keys and labels, which is slow and can fail.
 part of apart
 
 // Every cited statement is true in this world.
@@ -48,6 +51,15 @@ spec fn Groups.excludes(self, number: Size, group: Size, label: L) -> Bool {
 
 spec fn Groups.omits(self, number: Size, label: L) -> Bool {
   number < @statements.size and @statements[number] is :one_of(_, labels) and not labels.has(label)
+}
+
+// Some label is wanted, and each one that is wanted is missing from one of these restrictions.
+spec fn Groups.omit_all(self, numbers: [Size], wanted: Choice<L>) -> Bool {
+  (any label: L { wanted.has(label) }) and every label: L {
+    if wanted.has(label) {
+      any number in numbers { @omits(number, label) }
+    }
+  }
 }
 
 // A link's statement is a merge of its two ends.
