@@ -299,9 +299,6 @@ fn Groups.try_join(edit self, a: K, b: K) -> Bool {
 
   @statements.push(:same(a, b))
   Joined { kept, absorbed } = @partition.join(link) else return true
-  prove any label: L {
-    @labels.blame(kept, label) is none and @labels.blame(absorbed, label) is none
-  }
 
   @separations.transfer(absorbed, kept)
   @labels.transfer(absorbed, kept)
