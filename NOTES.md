@@ -19,3 +19,14 @@
    it.
 5. I'm never asked what already follows, and no open question is left out: each pair of groups
    that's undecided is listed once, and no other pair is.
+
+## Other rules
+- A key that was never mentioned can be asked about. It's the same as itself, undecided against
+  every other key, and may take any label. Neither a question nor a refusal makes it known.
+- A statement that already follows is accepted and kept in `statements`. Saying again that two
+  keys are the same, or that two separated groups differ, leaves the first reason in place.
+- If two groups are separated and also share no label, the separation is the reason that's given.
+- Separating a key from itself, or restricting one to no labels, is refused with nothing cited,
+  since the statement is impossible by itself.
+- A restriction is cited as it was given, with its labels in their order and any repeats. The Set
+  from `permitted` is in no particular order.
