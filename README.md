@@ -71,8 +71,8 @@ each call, and may look at every key and every pair of groups. So in a large col
 pairs in batches, and `classify` each before you ask, since an earlier answer may have settled it.
 
 ## What's proved
-The proofs are for keys and labels of Int and of Text, and cover every call that returns or is
-refused. [rules.stet](rules.stet) defines their terms.
+The proofs cover every call that returns or is refused. They're checked with Int keys and labels,
+and other types run the same generic code. [rules.stet](rules.stet) defines their terms.
 - A merge is refused exactly when it would join separated keys or leave a group with no permitted
   label. A separation is refused exactly when its keys are in one group, and a restriction exactly
   when it would leave no label.
