@@ -3,6 +3,10 @@ import random
 import ../apart { Conflict, Groups, Refusal, Statement, Verdict }
 
 type Said = Statement<Int, Int>
+type Call = add(Int) | record(Said)
+
+// The statements that were accepted, and the keys that are known. Both come oldest first.
+type Model { said: List<Said> = [], known: List<Int> = [] }
 
 // Restrictions only name labels below this, so it stands for every label that none of them names.
 const label_count = 6
@@ -56,6 +60,28 @@ fn verdict(said: [Said], a: Int, b: Int) -> Verdict {
   if conflict(said, :same(a, b)) is none { :undecided } else { :different }
 }
 
+// The keys in a key's group, oldest first.
+fn Model.members(self, key: Int) -> List<Int> {
+  keys = group(@said, key)
+  if @known.has(key) { @known.filter(other => keys.has(other)) } else { [key] }
+}
+
+fn Model.all(self) -> List<List<Int>> {
+  @known.filter(key => @members(key)[0] == key).map(key => @members(key))
+}
+
+fn Model.undecided(self) -> List<(Int, Int)> {
+  oldest_keys = @all().map(members => members[0])
+  var pairs = List<(Int, Int)>()
+  for at, newer in oldest_keys {
+    for older in oldest_keys[..at] {
+      if verdict(@said, older, newer) == :undecided { pairs.push((older, newer)) }
+    }
+  }
+
+  pairs
+}
+
 // Reasons have to be earlier statements, and to be enough by themselves, with none to spare.
 fn expect_justified(said: [Said], statement: Said, because: [Said]) {
   expect because.all(reason => said.has(reason))
@@ -81,10 +107,9 @@ fn expect_pair_agrees(groups: Groups<Int, Int>, said: [Said], a: Int, b: Int) {
   }
 }
 
-fn expect_key_agrees(groups: Groups<Int, Int>, said: [Said], key: Int) {
-  keys = group(said, key)
-  labels = shared_labels(said, keys)
-  expect Set.of(groups.members(key)) == keys and groups.members(key).size == keys.size
+fn expect_key_agrees(groups: Groups<Int, Int>, model: Model, key: Int) {
+  labels = shared_labels(model.said, group(model.said, key))
+  expect groups.members(key) == model.members(key)
   for label in 0..=label_count { expect groups.permits(key, label) == labels.has(label) }
   match groups.permitted(key) {
     some(permitted) => expect permitted == labels
@@ -92,78 +117,92 @@ fn expect_key_agrees(groups: Groups<Int, Int>, said: [Said], key: Int) {
   }
 }
 
-fn expect_lists_agree(groups: Groups<Int, Int>, said: [Said]) {
-  known = Set.of(said.flat_map(keys_of)).keys()
-  var all = List<List<Int>>(), undecided = List<(Int, Int)>()
-  for key in known {
-    if all.any(members => members.has(key)) { continue }
-    for older in all {
-      if verdict(said, older[0], key) == :undecided { undecided.push((older[0], key)) }
-    }
-
-    keys = group(said, key)
-    all.push(known.filter(other => keys.has(other)))
+fn expect_lists_agree(groups: Groups<Int, Int>, model: Model) {
+  pairs = model.undecided()
+  expect groups.statements == model.said and groups.all() == model.all()
+  expect groups.undecided() == pairs
+  for limit in 0..=pairs.size + 1 {
+    expect groups.undecided(limit: limit) == pairs.first_items(limit)
   }
-
-  expect groups.statements == said and groups.all() == all and groups.undecided() == undecided
 }
 
-fn expect_agreement(statements: [Said], key_count: Int) {
-  var groups = Groups<Int, Int>.new(), said = List<Said>()
-  for statement in statements {
-    before = copy groups
-    refusal = refusal_of(edit groups, statement)
-    expect refusal?.conflict == conflict(said, statement)
-    if refusal is some(refused) {
-      expect refused.statement == statement
-      expect_justified(said, statement, refused.because)
-      expect groups.statements == before.statements and groups.all() == before.all()
-    } else {
-      said.push(statement)
-    }
-
-    for key in keys_of(statement) { expect_key_agrees(groups, said, key) }
+fn record_in_both(edit groups: Groups<Int, Int>, edit model: Model, statement: Said) {
+  before = copy groups
+  refusal = refusal_of(edit groups, statement)
+  expect refusal?.conflict == conflict(model.said, statement)
+  if refusal is some(refused) {
+    expect refused.statement == statement
+    expect_justified(model.said, statement, refused.because)
+    expect groups.statements == before.statements and groups.all() == before.all()
+  } else {
+    model.said.push(statement)
+    for key in keys_of(statement) { model.known.push_unique(key) }
   }
 
-  expect_lists_agree(groups, said)
+  for key in keys_of(statement) { expect_key_agrees(groups, model, key) }
+}
 
-  // The last key is one that no statement names.
+fn expect_agreement(calls: [Call], key_count: Int) {
+  var groups = Groups<Int, Int>.new(), model = Model {}
+  for call in calls {
+    match call {
+      :record(statement) => record_in_both(edit groups, edit model, statement)
+      :add(key) => {
+        groups.add(key)
+        model.known.push_unique(key)
+        expect_key_agrees(groups, model, key)
+      }
+    }
+  }
+
+  expect_lists_agree(groups, model)
+
+  // The last key is one that no call names.
   for a in 0..=key_count {
-    expect_key_agrees(groups, said, a)
-    for b in 0..=key_count { expect_pair_agrees(groups, said, a, b) }
+    expect_key_agrees(groups, model, a)
+    for b in 0..=key_count { expect_pair_agrees(groups, model.said, a, b) }
   }
 }
 
 type SmallKey = Int where 0 <= it < 5
 type Label = Int where 0 <= it < label_count
-type Step = same(SmallKey, SmallKey) | different(SmallKey, SmallKey) | one_of(SmallKey, List<Label>)
 
-fn statement_of(step: Step) -> Said {
+type Step =
+  | add(SmallKey)
+  | same(SmallKey, SmallKey)
+  | different(SmallKey, SmallKey)
+  | one_of(SmallKey, List<Label>)
+
+fn call_of(step: Step) -> Call {
   match step {
-    :same(a, b) => :same(a, b)
-    :different(a, b) => :different(a, b)
-    :one_of(key, labels) => :one_of(key, labels.map(label => Int(label)))
+    :add(key) => :add(key)
+    :same(a, b) => :record(:same(a, b))
+    :different(a, b) => :record(:different(a, b))
+    :one_of(key, labels) => :record(:one_of(key, labels.map(label => Int(label))))
   }
 }
 
 test "a few keys agree with the model" (steps: List<Step>) {
-  expect_agreement(steps.map(statement_of), 5)
+  expect_agreement(steps.map(call_of), 5)
 }
 
 // Generated steps seldom make deep trees, or groups that lose their labels a few at a time.
 test "longer reviews agree with the model" {
   key_count = 20
-  var rng = random.new(each(0..60)), statements = List<Said>()
+  var rng = random.new(each(0..60)), calls = List<Call>()
   for _ in 0..45 {
     a = rng.below(key_count)
     b = rng.below(key_count)
     labels = List.filled_by(label_count + 1, _ => rng.below(label_count))
-    statements.push(match rng.below(8) {
+    calls.push(:record(match rng.below(8) {
       0 => :different(a, b)
       1..=3 => :one_of(a, labels)
       else => :same(a, b)
-    })
+    }))
+
+    // No statement names the last few keys, so they're only known if they're added.
+    if rng.below(4) == 0 { calls.push(:add(rng.below(key_count + 3))) }
   }
 
-  expect_agreement(statements, key_count)
+  expect_agreement(calls, key_count + 3)
 }
