@@ -180,6 +180,7 @@ pub fn Groups.classify(self, a: K, b: K) -> Verdict {
 pub fn Groups.explain(self, a: K, b: K) -> List<Statement<K, L>> {
   claim if @are_together(a, b) { @disproves(result, :different(a, b)) }
   claim if @are_separated(a, b) or not @share_a_label(a, b) { @disproves(result, :same(a, b)) }
+  claim if @is_undecided(a, b) { result.is_empty() }
 
   proof shared_label_is_in_tables(self, a, b)
   if @are_same(a, b) { return @quote(@sameness_reasons(a, b)) }
