@@ -58,6 +58,7 @@ pub type Groups<K: Key + Copy + Owned, L: Key + Copy + Owned> {
 
 pub fn Groups.new() -> Groups<K, L> {
   claim result.statements.is_empty()
+  claim every key: K { not result.knows(key) }
   claim every a: K, b: K { result.are_together(a, b) == (a == b) }
 
   Groups {
@@ -71,7 +72,7 @@ pub fn Groups.new() -> Groups<K, L> {
 
 // Makes a key known without saying anything about it. A statement does this for the keys it names.
 pub fn Groups.add(edit self, key: K) {
-  claim @knows(key)
+  claim @has_learned([key], old self)
   claim identical(@statements, old @statements) and @has_groups_of(old self)
 
   _ = @node_or_add(key)
@@ -83,6 +84,7 @@ pub fn Groups.merge(edit self, a: K, b: K) fails Refusal<K, L> {
   claim if fails { identical(self, old self) }
   claim if fails Refusal(refusal) { @disproves(refusal.because, :same(a, b)) }
   claim if succeeds { @statements == old @statements + [:same(a, b)] }
+  claim if succeeds { @has_learned([a, b], old self) }
 
   // It joins these two groups, and no others.
   claim if succeeds {
@@ -114,6 +116,7 @@ pub fn Groups.separate(edit self, a: K, b: K) fails Refusal<K, L> {
   claim if fails { identical(self, old self) }
   claim if fails Refusal(refusal) { @disproves(refusal.because, :different(a, b)) }
   claim if succeeds { @statements == old @statements + [:different(a, b)] }
+  claim if succeeds { @has_learned([a, b], old self) }
   claim @has_groups_of(old self)
 
   statement: Statement<K, L> = :different(a, b)
@@ -136,6 +139,7 @@ pub fn Groups.restrict(edit self, key: K, labels: [L]) fails Refusal<K, L> {
   claim if fails { identical(self, old self) }
   claim if fails Refusal(refusal) { @disproves(refusal.because, :one_of(key, labels)) }
   claim if succeeds { @statements == old @statements + [:one_of(key, labels)] }
+  claim if succeeds { @has_learned([key], old self) }
   claim @has_groups_of(old self)
 
   statement: Statement<K, L> = :one_of(key, labels)
@@ -153,6 +157,7 @@ pub fn Groups.record(edit self, statement: Statement<K, L>) fails Refusal<K, L> 
   claim if fails { identical(self, old self) }
   claim if fails Refusal(refusal) { @disproves(refusal.because, statement) }
   claim if succeeds { @statements == old @statements + [statement] }
+  claim if succeeds { @has_learned(statement.keys(), old self) }
 
   match statement {
     :same(a, b) => @merge(a, b)
@@ -228,6 +233,7 @@ pub fn Groups.all(self) -> List<List<K>> {
 // A thousand groups can make half a million pairs. With a limit, it stops after that many.
 pub fn Groups.undecided(self, limit: Size? = none) -> List<(K, K)> {
   claim every pair in result { @is_undecided(pair.0, pair.1) }
+  claim every pair in result { @knows(pair.0) and @knows(pair.1) }
   claim every later in 0..result.size {
     every at in 0..later {
       not @straddle(result[at].0, result[at].1, result[later].0, result[later].1)

@@ -44,6 +44,18 @@ pub spec fn Groups.knows_keys_of(self, other: Groups<K, L>) -> Bool {
   }
 }
 
+// It knows these keys and those that it knew before, and no others.
+pub spec fn Groups.has_learned(self, keys: [K], before: Groups<K, L>) -> Bool {
+  every key: K { @knows(key) == (before.knows(key) or keys.has(key)) }
+}
+
+pub spec fn Statement.keys(self) -> [K] {
+  match self {
+    :same(a, b) | :different(a, b) => [a, b]
+    :one_of(key, _) => [key]
+  }
+}
+
 // Whatever has happened since, every accepted statement is still true, and its keys are known.
 pub proof fn statements_stay_true<K: Key + Copy + Owned, L: Key + Copy + Owned>(
   groups: Groups<K, L>,
