@@ -53,8 +53,9 @@ pub type Groups<K: Key + Copy + Owned, L: Key + Copy + Owned> {
   claim every link in @partition.links { @was_said(link) }
   // No group is left without a label.
   claim every group: Size { @labels.has_label(group) }
-  // No key is forgotten.
+  // No key is forgotten, or loses its place in the order.
   claim every pub method { @knows_keys_of(old self) }
+  claim every pub method { @keeps_ages_of(old self) }
 
 pub fn Groups.new() -> Groups<K, L> {
   claim result.statements.is_empty()
@@ -218,8 +219,34 @@ pub fn Groups.members(self, key: K) -> List<K> {
 
 // Returns every group's keys. Both the groups and their keys come oldest first.
 pub fn Groups.all(self) -> List<List<K>> {
+  claim every key: K {
+    @knows(key) == any keys in result { keys.has(key) }
+  }
+
+  claim every keys in result {
+    not keys.is_empty() and @is_group_of(keys[0], keys) and @are_oldest_first(keys)
+  }
+
+  claim every later in 0..result.size {
+    every at in 0..later {
+      @is_older(result[at][0], result[later][0])
+        and not @are_together(result[at][0], result[later][0])
+    }
+  }
+
   var by_root = Map<Size, List<K>>()
   for node in 0..@keys.size {
+    invariant every seen in 0..node { by_root.has(@partition.roots[seen]) }
+    invariant every root, keys in by_root {
+      not keys.is_empty() and @lists_members(keys, root, node) and @are_oldest_first(keys)
+    }
+
+    invariant every later in 0..by_root.size {
+      every at in 0..later {
+        @is_older(by_root.value_at(at)[0], by_root.value_at(later)[0])
+      }
+    }
+
     by_root.get_or_insert(@partition.root(node), []).push(@keys.key_at(node))
   }
 

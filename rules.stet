@@ -10,6 +10,11 @@ pub spec fn Groups.has_groups_of(self, other: Groups<K, L>) -> Bool {
   every a: K, b: K { @are_together(a, b) == other.are_together(a, b) }
 }
 
+// The list has every key that's in this key's group, and no other.
+pub spec fn Groups.is_group_of(self, key: K, keys: [K]) -> Bool {
+  every other: K { keys.has(other) == @are_together(key, other) }
+}
+
 // One of x and y is in a's group, and the other is in b's.
 pub spec fn Groups.straddle(self, x: K, y: K, a: K, b: K) -> Bool {
   (@are_together(x, a) and @are_together(y, b)) or (@are_together(x, b) and @are_together(y, a))
@@ -47,6 +52,25 @@ pub spec fn Groups.knows_keys_of(self, other: Groups<K, L>) -> Bool {
 // It knows these keys and those that it knew before, and no others.
 pub spec fn Groups.has_learned(self, keys: [K], before: Groups<K, L>) -> Bool {
   every key: K { @knows(key) == (before.knows(key) or keys.has(key)) }
+}
+
+// Both keys are known, and a became known first.
+pub spec fn Groups.is_older(self, a: K, b: K) -> Bool {
+  @keys.position(a) is some(first) and @keys.position(b) is some(second) and first < second
+}
+
+// No key comes after a newer one, or comes twice.
+pub spec fn Groups.are_oldest_first(self, keys: [K]) -> Bool {
+  every later in 0..keys.size {
+    every at in 0..later { @is_older(keys[at], keys[later]) }
+  }
+}
+
+// The keys that it knew before have kept their places, so any that it has learned come after them.
+pub spec fn Groups.keeps_ages_of(self, before: Groups<K, L>) -> Bool {
+  every key: K {
+    if before.knows(key) { @keys.position(key) == before.keys.position(key) }
+  }
 }
 
 pub spec fn Statement.keys(self) -> [K] {

@@ -143,3 +143,10 @@ proof fn undecided_is_in_tables<K: Key + Copy + Owned, L: Key + Copy + Owned>(
     shared_label_is_in_tables(groups, a, b)
   }
 }
+
+// The list has just those of the first `count` keys that are in the group with this root.
+spec fn Groups.lists_members(self, keys: [K], root: Size, count: Int) -> Bool {
+  every key: K {
+    keys.has(key) == (@keys.position(key) is some(node) and node < count and @group(key) == root)
+  }
+}
