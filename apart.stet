@@ -213,6 +213,8 @@ pub fn Groups.permits(self, key: K, label: L) -> Bool {
 
 // Returns the keys in a key's group, oldest first.
 pub fn Groups.members(self, key: K) -> List<K> {
+  claim @is_group_of(key, result) and @are_oldest_first(result)
+
   node = @keys.position(key) else return [key]
   @partition.members(node).map(member => @keys.key_at(member))
 }

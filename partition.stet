@@ -4,12 +4,16 @@
 // made it. The lighter of two trees goes under the heavier, which keeps a tree's height within the
 // logarithm of its weight.
 
+part proofs/rings
+
 pub type Partition {
   nodes: List<Node> = [],
   // Each node's root.
   pub readonly roots: ProofOnly<List<Size>> = proof_only([]),
   // Every link that has been joined, facing each way.
   pub readonly links: ProofOnly<List<Link>> = proof_only([]),
+  // How many steps around its set's ring it takes to get from each node to the root.
+  steps: ProofOnly<List<Steps>> = proof_only([]),
 }
   claim @roots.size == @nodes.size
   claim every root in @roots { root < @roots.size }
@@ -22,6 +26,7 @@ pub type Partition {
   claim every node in @nodes {
     if node.edge is some(edge) { @links.has(edge.link) and @links.has(edge.link.reversed()) }
   }
+  claim @has_rings()
 
 type Node {
   edge: Edge? = none,
@@ -55,6 +60,7 @@ pub fn Partition.add(edit self) {
   node: Size = @nodes.size
   @nodes.push(Node { next: node })
   @roots = proof_only(@roots + [node])
+  @steps = proof_only(@steps + [Steps { count: 0 }])
 }
 
 pub fn Partition.root(self, node: Size) -> Size {
@@ -101,6 +107,8 @@ pub fn Partition.join(edit self, link: Link) -> Joined? {
   upward = if is_first_lighter { link } else { link.reversed() }
   @nodes[absorbed].edge = Edge { parent: kept, link: upward }
   @nodes[kept].weight += @nodes[absorbed].weight
+  @steps =
+    proof_only(steps_after_join(@steps, @roots, absorbed, @steps[@nodes[kept].next].count + 1))
   @roots = proof_only(@roots.map(root => if root == absorbed { kept } else { root }))
   @links = proof_only(@links + [link, link.reversed()])
 
@@ -113,8 +121,28 @@ pub fn Partition.join(edit self, link: Link) -> Joined? {
 
 // Returns the nodes in a node's set, in ascending order.
 pub fn Partition.members(self, node: Size) -> List<Size> {
+  claim every member: Size {
+    result.has(member) == (member < @roots.size and @roots[member] == @roots[node])
+  }
+
+  claim every later in 0..result.size {
+    every at in 0..later { result[at] < result[later] }
+  }
+
   var members: List<Size> = [node], at = @nodes[node].next
   while at != node {
+    invariant node < @roots.size and at < @roots.size and @roots[at] == @roots[node]
+    invariant every member: Size {
+      members.has(member)
+        == (member < @roots.size
+          and @roots[member] == @roots[node]
+          and @is_passed(member, node, at))
+    }
+
+    invariant every later in 0..members.size {
+      every earlier in 0..later { members[earlier] != members[later] }
+    }
+
     members.push(at)
     at = @nodes[at].next
   }
