@@ -84,6 +84,7 @@ pub fn Groups.merge(edit self, a: K, b: K) fails Refusal<K, L> {
   claim fails == ((old self).are_separated(a, b) or not (old self).share_a_label(a, b))
   claim if fails { identical(self, old self) }
   claim if fails Refusal(refusal) { @disproves(refusal.because, :same(a, b)) }
+  claim if fails Refusal(refusal) { @is_refusal_of(refusal, :same(a, b)) }
   claim if succeeds { @statements == old @statements + [:same(a, b)] }
   claim if succeeds { @has_learned([a, b], old self) }
 
@@ -116,6 +117,7 @@ pub fn Groups.separate(edit self, a: K, b: K) fails Refusal<K, L> {
   claim fails == (old self).are_together(a, b)
   claim if fails { identical(self, old self) }
   claim if fails Refusal(refusal) { @disproves(refusal.because, :different(a, b)) }
+  claim if fails Refusal(refusal) { @is_refusal_of(refusal, :different(a, b)) }
   claim if succeeds { @statements == old @statements + [:different(a, b)] }
   claim if succeeds { @has_learned([a, b], old self) }
   claim @has_groups_of(old self)
@@ -139,6 +141,7 @@ pub fn Groups.restrict(edit self, key: K, labels: [L]) fails Refusal<K, L> {
   claim succeeds == any label in labels { (old self).may_take(key, label) }
   claim if fails { identical(self, old self) }
   claim if fails Refusal(refusal) { @disproves(refusal.because, :one_of(key, labels)) }
+  claim if fails Refusal(refusal) { @is_refusal_of(refusal, :one_of(key, labels)) }
   claim if succeeds { @statements == old @statements + [:one_of(key, labels)] }
   claim if succeeds { @has_learned([key], old self) }
   claim @has_groups_of(old self)
@@ -155,10 +158,19 @@ pub fn Groups.restrict(edit self, key: K, labels: [L]) fails Refusal<K, L> {
 
 // Makes a statement of any kind, such as one from another collection's `statements`.
 pub fn Groups.record(edit self, statement: Statement<K, L>) fails Refusal<K, L> {
+  claim succeeds == ((old self).conflict_with(statement) is none)
   claim if fails { identical(self, old self) }
   claim if fails Refusal(refusal) { @disproves(refusal.because, statement) }
+  claim if fails Refusal(refusal) { @is_refusal_of(refusal, statement) }
   claim if succeeds { @statements == old @statements + [statement] }
   claim if succeeds { @has_learned(statement.keys(), old self) }
+  claim if succeeds and statement is :same(a, b) {
+    every x: K, y: K {
+      @are_together(x, y) == ((old self).are_together(x, y) or (old self).straddle(x, y, a, b))
+    }
+  } else {
+    @has_groups_of(old self)
+  }
 
   match statement {
     :same(a, b) => @merge(a, b)

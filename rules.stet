@@ -40,6 +40,22 @@ pub spec fn Groups.is_undecided(self, a: K, b: K) -> Bool {
   not @are_together(a, b) and not @are_separated(a, b) and @share_a_label(a, b)
 }
 
+// What's wrong with a statement, or none if it can be accepted.
+pub spec fn Groups.conflict_with(self, statement: Statement<K, L>) -> Conflict? {
+  match statement {
+    :same(a, b) if @are_separated(a, b) => :separated
+    :same(a, b) if not @share_a_label(a, b) => :no_label_left
+    :different(a, b) if @are_together(a, b) => :already_same
+    :one_of(key, labels) if every label in labels { not @may_take(key, label) } => :no_label_left
+    else => none
+  }
+}
+
+// The refusal names this statement, and what's wrong with it.
+pub spec fn Groups.is_refusal_of(self, refusal: Refusal<K, L>, statement: Statement<K, L>) -> Bool {
+  refusal.statement == statement and refusal.conflict == @conflict_with(statement)
+}
+
 // The key has been added, or named by a statement.
 pub spec fn Groups.knows(self, key: K) -> Bool { @keys.has(key) }
 
