@@ -2,7 +2,7 @@
 
 pub module
 
-part reasons, rules, wording, proofs/tables
+part reasons, rules, wording, proofs/tables, proofs/worlds
 
 import ./clash { Choice }
 import ./labels { Labels }

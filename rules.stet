@@ -130,3 +130,27 @@ pub spec fn Groups.disproves(self, reasons: [Statement<K, L>], statement: Statem
     if every reason in reasons { world.bears_out(reason) } { not world.bears_out(statement) }
   }
 }
+
+// The reviewer is never asked what already follows: for an undecided pair, either answer fits
+// everything that was said. This also shows that `disproves` isn't true of just any statement.
+pub proof fn either_answer_fits<K: Key + Copy + Owned, L: Key + Copy + Owned>(
+  groups: Groups<K, L>,
+  a: K,
+  b: K,
+) {
+  claim if groups.is_undecided(a, b) {
+    groups.could_be_true(:same(a, b)) and groups.could_be_true(:different(a, b))
+  }
+
+  if groups.is_undecided(a, b) {
+    some_world_merges(groups, a, b, a, b)
+    some_world_merges(groups, a, a, a, b)
+  }
+}
+
+// In some world, this statement is true along with every one that was accepted.
+pub spec fn Groups.could_be_true(self, statement: Statement<K, L>) -> Bool {
+  any world: World<K, L> {
+    world.bears_out(statement) and every said in @statements { world.bears_out(said) }
+  }
+}
