@@ -281,6 +281,7 @@ pub fn Groups.undecided(self, limit: Size? = none) -> List<(K, K)> {
     }
   }
 
+  claim @are_in_order(result)
   claim if limit is some(most) { result.size <= most }
   claim limit == result.size or every a: K, b: K {
     if @knows(a) and @knows(b) and @is_undecided(a, b) {
@@ -297,6 +298,9 @@ pub fn Groups.undecided(self, limit: Size? = none) -> List<(K, K)> {
     }
 
     invariant every seen in 0..node { oldest_nodes.has(@partition.roots[seen]) }
+    invariant @has_oldest_in_order(oldest_nodes)
+    invariant @are_in_order(pairs)
+    invariant every pair in pairs { @keys.position(pair.1) is some(newer) and newer < node }
     invariant @are_open_and_distinct(pairs) and @lists_all_among(pairs, oldest_nodes)
     invariant every pair in pairs {
       @is_among(pair.0, oldest_nodes) and @is_among(pair.1, oldest_nodes)
@@ -304,7 +308,10 @@ pub fn Groups.undecided(self, limit: Size? = none) -> List<(K, K)> {
 
     root = @partition.root(node)
     if oldest_nodes.has(root) { continue }
+    prove @is_oldest(@keys.key_at(node))
     for other, other_node in oldest_nodes {
+      invariant @are_in_order(pairs)
+      invariant every pair in pairs { @precedes(pair, _rest, node) }
       invariant if limit is some(most) { pairs.size <= most }
       invariant @are_open_and_distinct(pairs) and @lists_all_among(pairs, oldest_nodes)
       invariant every pair in pairs {

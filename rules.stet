@@ -82,6 +82,24 @@ pub spec fn Groups.are_oldest_first(self, keys: [K]) -> Bool {
   }
 }
 
+pub spec fn Groups.is_oldest(self, key: K) -> Bool {
+  every other: K {
+    if @are_together(key, other) { not @is_older(other, key) }
+  }
+}
+
+// Each pair has two groups' oldest keys, with the older first. The pairs are ordered by their newer
+// key, and then their older.
+pub spec fn Groups.are_in_order(self, pairs: [(K, K)]) -> Bool {
+  (every pair in pairs {
+    @is_oldest(pair.0) and @is_oldest(pair.1) and @is_older(pair.0, pair.1)
+  })
+    and every at in 1..pairs.size {
+      @is_older(pairs[at - 1].1, pairs[at].1)
+        or (pairs[at - 1].1 == pairs[at].1 and @is_older(pairs[at - 1].0, pairs[at].0))
+    }
+}
+
 // The keys that it knew before have kept their places, so any that it has learned come after them.
 pub spec fn Groups.keeps_ages_of(self, before: Groups<K, L>) -> Bool {
   every key: K {

@@ -150,3 +150,18 @@ spec fn Groups.lists_members(self, keys: [K], root: Size, count: Int) -> Bool {
     keys.has(key) == (@keys.position(key) is some(node) and node < count and @group(key) == root)
   }
 }
+
+// Each of the map's nodes is the oldest of its group, and they come oldest first.
+spec fn Groups.has_oldest_in_order(self, by_root: Map<Size, Size>) -> Bool {
+  (every _, node in by_root { node < @keys.size and @is_oldest(@keys.key_at(node)) })
+    and every later in 0..by_root.size {
+      every at in 0..later { by_root.value_at(at) < by_root.value_at(later) }
+    }
+}
+
+// The pair comes before any that has one of the map's nodes as its older key, and this newer one.
+spec fn Groups.precedes(self, pair: (K, K), by_root: SpecMap<Size, Size>, newer: Size) -> Bool {
+  @keys.position(pair.0) is some(first)
+    and @keys.position(pair.1) is some(second)
+    and (second < newer or (second == newer and every _, older in by_root { first < older }))
+}
