@@ -50,14 +50,20 @@ pub type Groups<K: Key + Copy + Owned, L: Key + Copy + Owned> {
   claim every group: Size, label: L {
     if @labels.blame(group, label) is some(number) { @excludes(number, group, label) }
   }
+  claim every group: Size, number: Size {
+    if @labels.cites(group, number) { @restricts(number, group) }
+  }
   claim every link in @partition.links { @was_said(link) }
   // No group is left without a label.
   claim every group: Size { @labels.has_label(group) }
+  // No weight can overflow.
+  claim @partition.weight() <= @keys.size + 2 * @statements.size
   // No key is forgotten, or loses its place in the order.
   claim every pub method { @knows_keys_of(old self) }
   claim every pub method { @keeps_ages_of(old self) }
 
 pub fn Groups.new() -> Groups<K, L> {
+  claim never panics
   claim result.statements.is_empty()
   claim every key: K { not result.knows(key) }
   claim every a: K, b: K { result.are_together(a, b) == (a == b) }
@@ -73,6 +79,7 @@ pub fn Groups.new() -> Groups<K, L> {
 
 // Makes a key known without saying anything about it. A statement does this for the keys it names.
 pub fn Groups.add(edit self, key: K) {
+  claim never panics
   claim @has_learned([key], old self)
   claim identical(@statements, old @statements) and @has_groups_of(old self)
 
@@ -81,6 +88,7 @@ pub fn Groups.add(edit self, key: K) {
 
 // Says that two keys are the same, which joins their groups. It's refused if they're different.
 pub fn Groups.merge(edit self, a: K, b: K) fails Refusal<K, L> {
+  claim never panics
   claim fails == ((old self).are_separated(a, b) or not (old self).share_a_label(a, b))
   claim if fails { identical(self, old self) }
   claim if fails Refusal(refusal) { @disproves(refusal.because, :same(a, b)) }
@@ -114,6 +122,7 @@ pub fn Groups.merge(edit self, a: K, b: K) fails Refusal<K, L> {
 // Says that two keys are different, which keeps their groups apart for good. It's refused if
 // they're the same.
 pub fn Groups.separate(edit self, a: K, b: K) fails Refusal<K, L> {
+  claim never panics
   claim fails == (old self).are_together(a, b)
   claim if fails { identical(self, old self) }
   claim if fails Refusal(refusal) { @disproves(refusal.because, :different(a, b)) }
@@ -129,15 +138,23 @@ pub fn Groups.separate(edit self, a: K, b: K) fails Refusal<K, L> {
 
   first = @root_or_add(a)
   second = @root_or_add(b)
+  prove @group(a) == first and @group(b) == second and first != second
+  prove first < @separations.size() and second < @separations.size()
+  spec before = self
   @separations.add(first, second, @statements.size)
   @statements.push(statement)
   @partition.add_weight(first)
   @partition.add_weight(second)
+  prove every key: K { @group(key) == before.group(key) }
+  prove every x: Size, y: Size {
+    if before.separations.entry(x, y) is not none { @separations.entry(x, y) is not none }
+  }
 }
 
 // Says that a key's label is one of these, so its group loses any others. It's refused if the group
 // would have none left.
 pub fn Groups.restrict(edit self, key: K, labels: [L]) fails Refusal<K, L> {
+  claim never panics
   claim succeeds == any label in labels { (old self).may_take(key, label) }
   claim if fails { identical(self, old self) }
   claim if fails Refusal(refusal) { @disproves(refusal.because, :one_of(key, labels)) }
@@ -158,6 +175,7 @@ pub fn Groups.restrict(edit self, key: K, labels: [L]) fails Refusal<K, L> {
 
 // Makes a statement of any kind, such as one from another collection's `statements`.
 pub fn Groups.record(edit self, statement: Statement<K, L>) fails Refusal<K, L> {
+  claim never panics
   claim succeeds == ((old self).conflict_with(statement) is none)
   claim if fails { identical(self, old self) }
   claim if fails Refusal(refusal) { @disproves(refusal.because, statement) }
@@ -182,6 +200,7 @@ pub fn Groups.record(edit self, statement: Statement<K, L>) fails Refusal<K, L> 
 // Says what follows about two keys from the statements so far. They're different if their groups
 // are separated or have no label in common.
 pub fn Groups.classify(self, a: K, b: K) -> Verdict {
+  claim never panics
   claim (result == :same) == @are_together(a, b)
   claim (result == :different) == (@are_separated(a, b) or not @share_a_label(a, b))
 
@@ -196,6 +215,7 @@ pub fn Groups.classify(self, a: K, b: K) -> Verdict {
 // lead from a to b too, and one of them is a separation. For groups with no label in common,
 // they're restrictions, each after the merges that lead to it from a or b.
 pub fn Groups.explain(self, a: K, b: K) -> List<Statement<K, L>> {
+  claim never panics
   claim if @are_together(a, b) { @disproves(result, :different(a, b)) }
   claim if @are_separated(a, b) or not @share_a_label(a, b) { @disproves(result, :same(a, b)) }
   claim if @is_undecided(a, b) { result.is_empty() }
@@ -208,6 +228,7 @@ pub fn Groups.explain(self, a: K, b: K) -> List<Statement<K, L>> {
 
 // Returns the labels that a key's group may take, or none if it hasn't been restricted.
 pub fn Groups.permitted(self, key: K) -> read Set<L>? {
+  claim never panics
   claim every label: L {
     @may_take(key, label) == (result is none or (result is some(labels) and labels.has(label)))
   }
@@ -217,6 +238,7 @@ pub fn Groups.permitted(self, key: K) -> read Set<L>? {
 
 // Says whether a key's group may take a label.
 pub fn Groups.permits(self, key: K, label: L) -> Bool {
+  claim never panics
   claim result == @may_take(key, label)
 
   root = @root(key) else return true
@@ -225,6 +247,7 @@ pub fn Groups.permits(self, key: K, label: L) -> Bool {
 
 // Returns the keys in a key's group, oldest first.
 pub fn Groups.members(self, key: K) -> List<K> {
+  claim never panics
   claim @is_group_of(key, result) and @are_oldest_first(result)
 
   node = @keys.position(key) else return [key]
@@ -233,6 +256,7 @@ pub fn Groups.members(self, key: K) -> List<K> {
 
 // Returns every group's keys. Both the groups and their keys come oldest first.
 pub fn Groups.all(self) -> List<List<K>> {
+  claim never panics
   claim every key: K {
     @knows(key) == any keys in result { keys.has(key) }
   }
@@ -273,6 +297,7 @@ pub fn Groups.all(self) -> List<List<K>> {
 //
 // A thousand groups can make half a million pairs. With a limit, it stops after that many.
 pub fn Groups.undecided(self, limit: Size? = none) -> List<(K, K)> {
+  claim never panics
   claim every pair in result { @is_undecided(pair.0, pair.1) }
   claim every pair in result { @knows(pair.0) and @knows(pair.1) }
   claim every later in 0..result.size {
@@ -338,6 +363,8 @@ pub fn Groups.undecided(self, limit: Size? = none) -> List<(K, K)> {
 
 // Accepts a merge of two known keys, or returns false if they're different.
 fn Groups.try_join(edit self, a: K, b: K) -> Bool {
+  proved require @knows(a) and @knows(b)
+  claim never panics
   claim result == (not (old self).are_separated(a, b) and (old self).share_a_label(a, b))
   claim result or identical(self, old self)
   claim if result { @statements == old @statements + [:same(a, b)] }
@@ -426,6 +453,13 @@ fn Groups.node_or_add(edit self, key: K) -> Size {
 }
 
 fn Groups.root_or_add(edit self, key: K) -> Size {
+  claim @group(key) == result and @partition.roots.get(result) == result
+  claim @has_groups_of(old self) and @keeps_ages_of(old self) and @has_learned([key], old self)
+  claim identical(@statements, old @statements)
+  claim every other: K {
+    if (old self).knows(other) { @group(other) == (old self).group(other) }
+  }
+
   node = @node_or_add(key)
   @partition.root(node)
 }

@@ -18,8 +18,19 @@ pub spec fn Labels.blame(self, group: Size, label: L) -> Size? {
   (try @by_group.get(group)).blame(label)
 }
 
+pub spec fn Labels.is_restricted(self, group: Size) -> Bool { @by_group.has(group) }
+
 pub spec fn Labels.has_label(self, group: Size) -> Bool {
   any label: L { @blame(group, label) is none }
+}
+
+// A group's entry holds the number of this restriction.
+pub spec fn Labels.cites(self, group: Size, number: Size) -> Bool {
+  @by_group.get(group) is some(permitted) and permitted.cites(number)
+}
+
+spec fn Permitted.cites(self, number: Size) -> Bool {
+  number == @base or any label: L { @struck.get(label) == number }
 }
 
 spec fn Permitted.blame(self, label: L) -> Size? {
@@ -33,6 +44,7 @@ spec fn is_either(blame: Size?, first: Size?, second: Size?) -> Bool {
 
 pub fn Labels.new() -> Labels<L> {
   claim every group: Size, label: L { result.blame(group, label) is none }
+  claim every group: Size, number: Size { not result.cites(group, number) }
 
   Labels { by_group: Map() }
 }
@@ -83,6 +95,12 @@ pub fn Labels.restrict(edit self, group: Size, labels: [L], statement: Size) {
     other == group or @blame(other, label) == (old self).blame(other, label)
   }
 
+  claim every other: Size, number: Size {
+    if @cites(other, number) {
+      (old self).cites(other, number) or (other, number) == (group, statement)
+    }
+  }
+
   @narrow(group, Permitted { labels: Set.of(labels), base: statement, struck: Map() })
 }
 
@@ -98,23 +116,39 @@ pub fn Labels.transfer(edit self, absorbed: Size, kept: Size) {
     other == kept or other == absorbed or @blame(other, label) == (old self).blame(other, label)
   }
 
+  claim every group: Size, number: Size {
+    if @cites(group, number) {
+      group != absorbed
+        and ((old self).cites(group, number)
+          or (group == kept and (old self).cites(absorbed, number)))
+    }
+  }
+
   if @by_group.swap_remove(absorbed) is some(inherited) { @narrow(kept, inherited) }
 }
 
 // Returns the numbers of restrictions on a group that rule out some labels, none of which it has.
-pub fn Labels.ruling_out(self, group: Size, labels: [L]) -> List<Size> {
+internal fn Labels.ruling_out(self, group: Size, labels: [L]) -> List<Size> {
+  proved require @is_restricted(group)
+  claim never panics
   claim every label in labels {
     if @blame(group, label) is some(number) { result.has(number) }
   }
+
+  claim every number in result { @cites(group, number) }
 
   labels.map(label => @by_group[group].why_not(label))
 }
 
 // Returns the numbers of restrictions that rule out every label, for two groups that clash.
-pub fn Labels.behind_clash(self, a: Size, b: Size) -> List<Size> {
+internal fn Labels.behind_clash(self, a: Size, b: Size) -> List<Size> {
+  proved require @is_restricted(a) and @is_restricted(b)
+  claim never panics
   claim every label: L {
     if (@blame(a, label) else @blame(b, label)) is some(number) { result.has(number) }
   }
+
+  claim every number in result { @cites(a, number) or @cites(b, number) }
 
   first = @by_group[a]
   [first.base] + first.struck.values() + @ruling_out(b, first.labels.keys())
@@ -129,6 +163,12 @@ fn Labels.narrow(edit self, group: Size, take limit: Permitted<L>) {
     other == group or @blame(other, label) == (old self).blame(other, label)
   }
 
+  claim every other: Size, number: Size {
+    if @cites(other, number) {
+      (old self).cites(other, number) or (other == group and (old limit).cites(number))
+    }
+  }
+
   // Only the smaller set is visited. The larger is dropped, so it pays for the visit just once.
   @by_group[group] = match @by_group.swap_remove(group) {
     none => limit
@@ -140,6 +180,10 @@ fn Labels.narrow(edit self, group: Size, take limit: Permitted<L>) {
 fn Permitted.within(take self, other: Permitted<L>) -> Permitted<L> {
   claim every label: L {
     result.blame(label) == ((old self).blame(label) else other.blame(label))
+  }
+
+  claim every number: Size {
+    if result.cites(number) { (old self).cites(number) or other.cites(number) }
   }
 
   var struck = take @struck, labels = Set<L>()

@@ -20,11 +20,17 @@ pub type Partition {
   claim every at, node in @nodes {
     match node.edge {
       none => @roots[at] == at
-      some(edge) => edge.parent < @roots.size and @roots[edge.parent] == @roots[at]
+      some(edge) =>
+        @roots[at] != at and edge.parent < @roots.size and @roots[edge.parent] == @roots[at]
     }
   }
   claim every node in @nodes {
     if node.edge is some(edge) { @links.has(edge.link) and @links.has(edge.link.reversed()) }
+  }
+  claim every at, node in @nodes {
+    if node.edge is some(edge) {
+      @are_joined(at, edge.link.start) and @are_joined(at, edge.link.end)
+    }
   }
   claim @has_rings()
 
@@ -49,6 +55,7 @@ pub data Joined { kept: Size, absorbed: Size }
 
 pub fn Partition.new() -> Partition {
   claim result.roots.size == 0 and result.links.size == 0
+  claim result.weight() == 0
 
   Partition {}
 }
@@ -56,6 +63,7 @@ pub fn Partition.new() -> Partition {
 // Adds the next node, in a set of its own.
 pub fn Partition.add(edit self) {
   claim @roots == old @roots + [old @roots.size] and @links == old @links
+  claim @weight() == (old self).weight() + 1
 
   node: Size = @nodes.size
   @nodes.push(Node { next: node })
@@ -78,18 +86,24 @@ pub fn Partition.root(self, node: Size) -> Size {
 
 // Notes that a set has one more thing to move if it's absorbed. Being absorbed at least doubles a
 // weight, so nothing is moved more than a logarithmic number of times.
-pub fn Partition.add_weight(edit self, root: Size) {
+internal fn Partition.add_weight(edit self, root: Size) {
+  proved require root < @roots.size and @roots[root] == root and @has_room()
+  claim never panics
   claim @roots == old @roots and @links == old @links
+  claim @weight() <= (old self).weight() + 1
 
   @nodes[root].weight += 1
 }
 
 // Joins the sets of a link's ends, or returns none if they're one set already. The link's statement
 // has to be later than that of any other join.
-pub fn Partition.join(edit self, link: Link) -> Joined? {
+internal fn Partition.join(edit self, link: Link) -> Joined? {
+  proved require link.start < @roots.size and link.end < @roots.size and @has_room()
+  claim never panics
   spec ends = ((old @roots)[link.start], (old @roots)[link.end])
   claim link.start < old @roots.size and link.end < old @roots.size
   claim (result is none) == (ends.0 == ends.1)
+  claim @weight() == (old self).weight()
   claim match result {
     none => identical(self, old self)
     some(joined) => ((joined.kept, joined.absorbed) == ends
@@ -155,7 +169,9 @@ pub fn Partition.members(self, node: Size) -> List<Size> {
 //
 // The join that connected two nodes lies on the way between them, and splits it into two shorter
 // ways. So the work depends on the length of the answer, and not on the size of the set.
-pub fn Partition.chain(self, start: Size, end: Size) -> List<Link> {
+internal fn Partition.chain(self, start: Size, end: Size) -> List<Link> {
+  proved require @are_joined(start, end)
+  claim never panics
   claim leads(result, start, end)
   claim every link in result { @links.has(link) }
 
@@ -163,6 +179,10 @@ pub fn Partition.chain(self, start: Size, end: Size) -> List<Link> {
   loop {
     invariant leads(chain, start, at)
     invariant every link in ahead { @links.has(link) }
+    invariant @are_joined(start, at)
+    invariant every link in ahead {
+      @are_joined(start, link.start) and @are_joined(start, link.end)
+    }
 
     goal = ahead.last()?.start else end
     if at != goal {
@@ -179,10 +199,15 @@ pub fn Partition.chain(self, start: Size, end: Size) -> List<Link> {
 // edge between them in the tree. Edges get newer toward the root, so climbing the older edge each
 // time reaches that one last.
 fn Partition.connecting_link(self, start: Size, end: Size) -> Link {
+  proved require start != end and @are_joined(start, end)
+  claim never panics
   claim @links.has(result)
+  claim @are_joined(start, result.start) and @are_joined(start, result.end)
 
   var left = start, right = end
   loop {
+    invariant left != right and @are_joined(start, left) and @are_joined(start, right)
+
     is_left_older = @joined_at(left) < @joined_at(right)
     climber = if is_left_older { left } else { right }
     edge = @nodes[climber].edge else panic("a chain's ends are two nodes of one set")
@@ -206,3 +231,17 @@ pub spec fn leads(chain: [Link], start: Size, end: Size) -> Bool {
     and chain[chain.size - 1].end == end
     and every at in 1..chain.size { chain[at].start == chain[at - 1].end }
 }
+
+// Two nodes are in one set.
+pub spec fn Partition.are_joined(self, a: Size, b: Size) -> Bool {
+  a < @roots.size and b < @roots.size and @roots[a] == @roots[b]
+}
+
+// The weight of all the sets together.
+pub spec fn Partition.weight(self) -> Int {
+  opaque
+  @nodes.sum(node => if node.edge is none { node.weight } else { 0 })
+}
+
+// Any set's weight can grow, and still fit in a Size.
+pub spec fn Partition.has_room(self) -> Bool { @weight() < 1 << 56 }

@@ -10,12 +10,15 @@ fn Groups.refusal(
   conflict: Conflict,
   cited: Cited,
 ) -> Refusal<K, L> {
+  proved require @has_numbers(cited)
   claim if @rules_out(cited, old statement) { @disproves(result.because, old statement) }
 
   Refusal { statement, conflict, because: @quote(cited) }
 }
 
 fn Groups.quote(self, cited: Cited) -> List<Statement<K, L>> {
+  proved require @has_numbers(cited)
+  claim never panics
   claim every reason in result { @statements.has(reason) }
   claim every world: World<K, L> {
     if every reason in result { world.bears_out(reason) } { @hold_in(cited, world) }
@@ -25,7 +28,9 @@ fn Groups.quote(self, cited: Cited) -> List<Statement<K, L>> {
 }
 
 fn Groups.sameness_reasons(self, a: K, b: K) -> Cited {
+  proved require @are_together(a, b)
   claim @rules_out(result, :different(a, b))
+  claim @has_numbers(result)
 
   var cited = Cited()
   @cite_merges(edit cited, a, b)
@@ -34,7 +39,12 @@ fn Groups.sameness_reasons(self, a: K, b: K) -> Cited {
 
 // Cites the given separation, and the merges that carry it over to a and b.
 fn Groups.separation_reasons(self, number: Size, a: K, b: K) -> Cited {
+  proved require number < @statements.size
+    and @statements[number] is :different(x, y)
+    and @straddle(x, y, a, b)
+  claim never panics
   claim @rules_out(result, :same(a, b))
+  claim @has_numbers(result)
 
   :different(left, right) = @statements[number] else panic("only a separation separates groups")
   (near, far) = if @are_same(a, left) { (left, right) } else { (right, left) }
@@ -47,34 +57,46 @@ fn Groups.separation_reasons(self, number: Size, a: K, b: K) -> Cited {
 
 // Cites restrictions that leave two keys' groups with no label in common.
 fn Groups.clash_reasons(self, a: K, b: K) -> Cited {
-  claim if not @share_a_label(a, b) { @rules_out(result, :same(a, b)) }
+  proved require not @share_a_label(a, b)
+  claim never panics
+  claim @rules_out(result, :same(a, b))
+  claim @has_numbers(result)
 
+  proof shared_label_is_in_tables(self, a, b)
   numbers = @labels.behind_clash(@partition.root(@node(a)), @partition.root(@node(b)))
   @restriction_reasons(numbers, :any_label, a, b)
 }
 
 // Cites restrictions that keep a key's group from taking any of some labels.
 fn Groups.exclusion_reasons(self, key: K, labels: [L]) -> Cited {
-  claim if every label in labels { not @may_take(key, label) } {
-    @rules_out(result, :one_of(key, labels))
-  }
+  proved require every label in labels { not @may_take(key, label) }
+  claim never panics
+  claim @rules_out(result, :one_of(key, labels))
+  claim @has_numbers(result)
 
   if labels.is_empty() { return Cited() }
   numbers = @labels.ruling_out(@partition.root(@node(key)), labels)
   wanted: Choice<L> = :only(Set.of(labels))
   prove wanted.has(labels[0])
-  prove if every label in labels { not @may_take(key, label) } { @omit_all(numbers, wanted) }
+  prove @omit_all(numbers, wanted)
   @restriction_reasons(numbers, wanted, key, key)
 }
 
 // Of some restrictions that rule out the wanted labels, cites the ones that are needed, and the
 // merges that carry each over to a or b.
 fn Groups.restriction_reasons(self, numbers: [Size], wanted: Choice<L>, a: K, b: K) -> Cited {
+  proved require every number in numbers {
+    @restricts(number, @group(a)) or @restricts(number, @group(b))
+  }
+
+  claim never panics
   claim every world: World<K, L> {
     if @omit_all(numbers, wanted) and @hold_in(result, world) and world.agrees(a, b) {
       world.things.get(a) is some(thing) and not wanted.has(thing.1)
     }
   }
+
+  claim @has_numbers(result)
 
   distinct = Set.of(numbers).into_list()
   lists = distinct.map(number => @restriction(number).1)
@@ -87,6 +109,7 @@ fn Groups.restriction_reasons(self, numbers: [Size], wanted: Choice<L>, a: K, b:
   needed = clash.needed(lists, wanted)
   var cited = Cited()
   for done, at in needed {
+    invariant @has_numbers(cited)
     invariant every world: World<K, L> {
       if @hold_in(cited, world) and world.agrees(a, b) {
         every earlier in 0..done {
@@ -108,13 +131,19 @@ fn Groups.restriction_reasons(self, numbers: [Size], wanted: Choice<L>, a: K, b:
 }
 
 fn Groups.restriction(self, number: Size) -> (K, List<L>) {
+  proved require number < @statements.size and @statements[number] is :one_of(_, _)
+  claim never panics
+
   :one_of(key, labels) = @statements[number] else panic("only a restriction rules out a label")
   (key, labels)
 }
 
 // Cites the merges that lead from one key to another in its group.
 fn Groups.cite_merges(self, edit cited: Cited, start: K, end: K) {
+  proved require @are_together(start, end)
+  claim never panics
   claim every number in old cited { cited.has(number) }
+  claim if @has_numbers(old cited) { @has_numbers(cited) }
   claim every world: World<K, L> {
     if @hold_in(cited, world) { world.agrees(start, end) }
   }
@@ -123,6 +152,7 @@ fn Groups.cite_merges(self, edit cited: Cited, start: K, end: K) {
   chain = @partition.chain(@node(start), @node(end))
   for at, link in chain {
     invariant every number in old cited { cited.has(number) }
+    invariant if @has_numbers(old cited) { @has_numbers(cited) }
     invariant every world: World<K, L> {
       if @hold_in(cited, world) and at > 0 { world.agrees(start, @keys.key_at(chain[at - 1].end)) }
     }

@@ -47,8 +47,10 @@ pub fn Separations.add(edit self, a: Size, b: Size, statement: Size) {
 }
 
 // Hands all of one group's separations to another, which it isn't separated from.
-pub fn Separations.transfer(edit self, absorbed: Size, kept: Size) {
+internal fn Separations.transfer(edit self, absorbed: Size, kept: Size) {
+  proved require absorbed < @size() and kept < @size()
   require absorbed != kept and @between(absorbed, kept) is none
+  claim never panics
   claim @size() == (old self).size()
   claim every other: Size { @entry(absorbed, other) is none }
   claim every other: Size {

@@ -1,7 +1,8 @@
 // Ties the words in rules.stet to the tables that a Groups keeps. None of this is compiled.
 //
-// Keep `proved require` out of this package. Each importer would have to prove it again for their
-// own types of keys and labels, which is slow and can fail.
+// Keep `proved require` off this package's `pub` functions, and make one that needs it `internal`.
+// Otherwise each importer would have to prove it again for their own types of keys and labels,
+// which is slow and can fail.
 part of apart
 
 // Every cited statement is true in this world.
@@ -47,6 +48,14 @@ spec fn Groups.excludes(self, number: Size, group: Size, label: L) -> Bool {
     and @statements[number] is :one_of(key, labels)
     and @group(key) == group
     and not labels.has(label)
+}
+
+spec fn Groups.restricts(self, number: Size, group: Size?) -> Bool {
+  number < @statements.size and @statements[number] is :one_of(key, _) and @group(key) == group
+}
+
+spec fn Groups.has_numbers(self, cited: Cited) -> Bool {
+  every number in cited { number < @statements.size }
 }
 
 spec fn Groups.omits(self, number: Size, label: L) -> Bool {
