@@ -58,12 +58,15 @@ pub type Groups<K: Key + Copy + Owned, L: Key + Copy + Owned> {
   claim every group: Size { @labels.has_label(group) }
   // No weight can overflow.
   claim @partition.weight() <= @keys.size + 2 * @statements.size
+  // Each join is by a later statement than the one before.
+  claim @partition.time() <= @statements.size
   // No key is forgotten, or loses its place in the order.
   claim every pub method { @knows_keys_of(old self) }
   claim every pub method { @keeps_ages_of(old self) }
 
 pub fn Groups.new() -> Groups<K, L> {
   claim never panics
+  claim terminates
   claim result.statements.is_empty()
   claim every key: K { not result.knows(key) }
   claim every a: K, b: K { result.are_together(a, b) == (a == b) }
@@ -80,6 +83,7 @@ pub fn Groups.new() -> Groups<K, L> {
 // Makes a key known without saying anything about it. A statement does this for the keys it names.
 pub fn Groups.add(edit self, key: K) {
   claim never panics
+  claim terminates
   claim @has_learned([key], old self)
   claim identical(@statements, old @statements) and @has_groups_of(old self)
 
@@ -89,6 +93,7 @@ pub fn Groups.add(edit self, key: K) {
 // Says that two keys are the same, which joins their groups. It's refused if they're different.
 pub fn Groups.merge(edit self, a: K, b: K) fails Refusal<K, L> {
   claim never panics
+  claim terminates
   claim fails == ((old self).are_separated(a, b) or not (old self).share_a_label(a, b))
   claim if fails { identical(self, old self) }
   claim if fails Refusal(refusal) { @disproves(refusal.because, :same(a, b)) }
@@ -123,6 +128,7 @@ pub fn Groups.merge(edit self, a: K, b: K) fails Refusal<K, L> {
 // they're the same.
 pub fn Groups.separate(edit self, a: K, b: K) fails Refusal<K, L> {
   claim never panics
+  claim terminates
   claim fails == (old self).are_together(a, b)
   claim if fails { identical(self, old self) }
   claim if fails Refusal(refusal) { @disproves(refusal.because, :different(a, b)) }
@@ -155,6 +161,7 @@ pub fn Groups.separate(edit self, a: K, b: K) fails Refusal<K, L> {
 // would have none left.
 pub fn Groups.restrict(edit self, key: K, labels: [L]) fails Refusal<K, L> {
   claim never panics
+  claim terminates
   claim succeeds == any label in labels { (old self).may_take(key, label) }
   claim if fails { identical(self, old self) }
   claim if fails Refusal(refusal) { @disproves(refusal.because, :one_of(key, labels)) }
@@ -176,6 +183,7 @@ pub fn Groups.restrict(edit self, key: K, labels: [L]) fails Refusal<K, L> {
 // Makes a statement of any kind, such as one from another collection's `statements`.
 pub fn Groups.record(edit self, statement: Statement<K, L>) fails Refusal<K, L> {
   claim never panics
+  claim terminates
   claim succeeds == ((old self).conflict_with(statement) is none)
   claim if fails { identical(self, old self) }
   claim if fails Refusal(refusal) { @disproves(refusal.because, statement) }
@@ -201,6 +209,7 @@ pub fn Groups.record(edit self, statement: Statement<K, L>) fails Refusal<K, L> 
 // are separated or have no label in common.
 pub fn Groups.classify(self, a: K, b: K) -> Verdict {
   claim never panics
+  claim terminates
   claim (result == :same) == @are_together(a, b)
   claim (result == :different) == (@are_separated(a, b) or not @share_a_label(a, b))
 
@@ -216,6 +225,7 @@ pub fn Groups.classify(self, a: K, b: K) -> Verdict {
 // they're restrictions, each after the merges that lead to it from a or b.
 pub fn Groups.explain(self, a: K, b: K) -> List<Statement<K, L>> {
   claim never panics
+  claim terminates
   claim if @are_together(a, b) { @disproves(result, :different(a, b)) }
   claim if @are_separated(a, b) or not @share_a_label(a, b) { @disproves(result, :same(a, b)) }
   claim if @is_undecided(a, b) { result.is_empty() }
@@ -229,6 +239,7 @@ pub fn Groups.explain(self, a: K, b: K) -> List<Statement<K, L>> {
 // Returns the labels that a key's group may take, or none if it hasn't been restricted.
 pub fn Groups.permitted(self, key: K) -> read Set<L>? {
   claim never panics
+  claim terminates
   claim every label: L {
     @may_take(key, label) == (result is none or (result is some(labels) and labels.has(label)))
   }
@@ -239,6 +250,7 @@ pub fn Groups.permitted(self, key: K) -> read Set<L>? {
 // Says whether a key's group may take a label.
 pub fn Groups.permits(self, key: K, label: L) -> Bool {
   claim never panics
+  claim terminates
   claim result == @may_take(key, label)
 
   root = @root(key) else return true
@@ -248,6 +260,7 @@ pub fn Groups.permits(self, key: K, label: L) -> Bool {
 // Returns the keys in a key's group, oldest first.
 pub fn Groups.members(self, key: K) -> List<K> {
   claim never panics
+  claim terminates
   claim @is_group_of(key, result) and @are_oldest_first(result)
 
   node = @keys.position(key) else return [key]
@@ -257,6 +270,7 @@ pub fn Groups.members(self, key: K) -> List<K> {
 // Returns every group's keys. Both the groups and their keys come oldest first.
 pub fn Groups.all(self) -> List<List<K>> {
   claim never panics
+  claim terminates
   claim every key: K {
     @knows(key) == any keys in result { keys.has(key) }
   }
@@ -298,6 +312,7 @@ pub fn Groups.all(self) -> List<List<K>> {
 // A thousand groups can make half a million pairs. With a limit, it stops after that many.
 pub fn Groups.undecided(self, limit: Size? = none) -> List<(K, K)> {
   claim never panics
+  claim terminates
   claim every pair in result { @is_undecided(pair.0, pair.1) }
   claim every pair in result { @knows(pair.0) and @knows(pair.1) }
   claim every later in 0..result.size {

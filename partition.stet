@@ -4,7 +4,7 @@
 // made it. The lighter of two trees goes under the heavier, which keeps a tree's height within the
 // logarithm of its weight.
 
-part proofs/rings
+part proofs/history, proofs/rings
 
 pub type Partition {
   nodes: List<Node> = [],
@@ -14,6 +14,8 @@ pub type Partition {
   pub readonly links: ProofOnly<List<Link>> = proof_only([]),
   // How many steps around its set's ring it takes to get from each node to the root.
   steps: ProofOnly<List<Steps>> = proof_only([]),
+  // What `roots` was before each statement, up to that of the latest join.
+  history: ProofOnly<List<List<Size>>> = proof_only([]),
 }
   claim @roots.size == @nodes.size
   claim every root in @roots { root < @roots.size }
@@ -33,6 +35,7 @@ pub type Partition {
     }
   }
   claim @has_rings()
+  claim @has_history()
 
 type Node {
   edge: Edge? = none,
@@ -55,7 +58,7 @@ pub data Joined { kept: Size, absorbed: Size }
 
 pub fn Partition.new() -> Partition {
   claim result.roots.size == 0 and result.links.size == 0
-  claim result.weight() == 0
+  claim result.weight() == 0 and result.time() == 0
 
   Partition {}
 }
@@ -63,7 +66,7 @@ pub fn Partition.new() -> Partition {
 // Adds the next node, in a set of its own.
 pub fn Partition.add(edit self) {
   claim @roots == old @roots + [old @roots.size] and @links == old @links
-  claim @weight() == (old self).weight() + 1
+  claim @weight() == (old self).weight() + 1 and @time() == (old self).time()
 
   node: Size = @nodes.size
   @nodes.push(Node { next: node })
@@ -72,10 +75,12 @@ pub fn Partition.add(edit self) {
 }
 
 pub fn Partition.root(self, node: Size) -> Size {
+  claim terminates
   claim node < @roots.size and result == @roots[node]
 
   var at = node
   while @nodes[at].edge is some(edge) {
+    decreases @time_since(at)
     invariant at == node or (node < @roots.size and at < @roots.size and @roots[at] == @roots[node])
 
     at = edge.parent
@@ -90,7 +95,7 @@ internal fn Partition.add_weight(edit self, root: Size) {
   proved require root < @roots.size and @roots[root] == root and @has_room()
   claim never panics
   claim @roots == old @roots and @links == old @links
-  claim @weight() <= (old self).weight() + 1
+  claim @weight() <= (old self).weight() + 1 and @time() == (old self).time()
 
   @nodes[root].weight += 1
 }
@@ -99,11 +104,12 @@ internal fn Partition.add_weight(edit self, root: Size) {
 // has to be later than that of any other join.
 internal fn Partition.join(edit self, link: Link) -> Joined? {
   proved require link.start < @roots.size and link.end < @roots.size and @has_room()
+  proved require link.statement >= @time()
   claim never panics
   spec ends = ((old @roots)[link.start], (old @roots)[link.end])
   claim link.start < old @roots.size and link.end < old @roots.size
   claim (result is none) == (ends.0 == ends.1)
-  claim @weight() == (old self).weight()
+  claim @weight() == (old self).weight() and @time() <= link.statement + 1
   claim match result {
     none => identical(self, old self)
     some(joined) => ((joined.kept, joined.absorbed) == ends
@@ -121,6 +127,7 @@ internal fn Partition.join(edit self, link: Link) -> Joined? {
   upward = if is_first_lighter { link } else { link.reversed() }
   @nodes[absorbed].edge = Edge { parent: kept, link: upward }
   @nodes[kept].weight += @nodes[absorbed].weight
+  @history = proof_only(@history + range_list(@history.size, link.statement + 1).map(_ => @roots))
   @steps =
     proof_only(steps_after_join(@steps, @roots, absorbed, @steps[@nodes[kept].next].count + 1))
   @roots = proof_only(@roots.map(root => if root == absorbed { kept } else { root }))
@@ -130,11 +137,28 @@ internal fn Partition.join(edit self, link: Link) -> Joined? {
   after_kept = @nodes[kept].next
   @nodes[kept].next = @nodes[absorbed].next
   @nodes[absorbed].next = after_kept
+  prove every at in 0..@nodes.size { (old self).is_in_ring(at) }
+  prove every at in 0..@nodes.size { @is_in_ring(at) }
+  prove @has_rings()
+  prove (old self).trees_tell_history()
+    and (old self).edges_match_joins()
+    and (old self).edges_never_tie()
+    and every roots in old @history { roots.size <= @nodes.size }
+  prove every at, node in @nodes { at == absorbed or node.edge == (old @nodes)[at].edge }
+  prove @time() == link.statement + 1
+  prove every at: Size, time: Int {
+    if 0 <= time <= link.statement { @root_at(at, time) == (old self).root_at(at, time) }
+  }
+
+  prove @trees_tell_history()
+  prove @edges_match_joins()
+  prove @edges_never_tie()
   Joined { kept, absorbed }
 }
 
 // Returns the nodes in a node's set, in ascending order.
 pub fn Partition.members(self, node: Size) -> List<Size> {
+  claim terminates
   claim every member: Size {
     result.has(member) == (member < @roots.size and @roots[member] == @roots[node])
   }
@@ -145,6 +169,7 @@ pub fn Partition.members(self, node: Size) -> List<Size> {
 
   var members: List<Size> = [node], at = @nodes[node].next
   while at != node {
+    decreases @steps_between(at, node)
     invariant node < @roots.size and at < @roots.size and @roots[at] == @roots[node]
     invariant every member: Size {
       members.has(member)
@@ -172,11 +197,19 @@ pub fn Partition.members(self, node: Size) -> List<Size> {
 internal fn Partition.chain(self, start: Size, end: Size) -> List<Link> {
   proved require @are_joined(start, end)
   claim never panics
+  claim terminates
   claim leads(result, start, end)
   claim every link in result { @links.has(link) }
 
   var chain = List<Link>(), ahead = List<Link>(), at = start
+  spec var time: Int = @time()  // By this time, `at` had been joined to the goal.
   loop {
+    decreases most_passes(time) + ahead.sum(link => most_passes(link.statement) + 1)
+    invariant time >= 0 and @were_joined(at, ahead.last()?.start else end, time)
+    invariant every i, link in ahead {
+      @were_joined(link.end, if i == 0 { end } else { ahead[i - 1].start }, link.statement)
+    }
+
     invariant leads(chain, start, at)
     invariant every link in ahead { @links.has(link) }
     invariant @are_joined(start, at)
@@ -187,10 +220,14 @@ internal fn Partition.chain(self, start: Size, end: Size) -> List<Link> {
     goal = ahead.last()?.start else end
     if at != goal {
       ahead.push(@connecting_link(at, goal))
+      spec earlier = ahead[ahead.size - 1].statement
+      proof passes_shrink(earlier, time)
+      spec time = earlier
     } else {
       link = ahead.pop() else return chain
       chain.push(link)
       at = link.end
+      spec time = link.statement
     }
   }
 }
@@ -201,16 +238,34 @@ internal fn Partition.chain(self, start: Size, end: Size) -> List<Link> {
 fn Partition.connecting_link(self, start: Size, end: Size) -> Link {
   proved require start != end and @are_joined(start, end)
   claim never panics
+  claim terminates
   claim @links.has(result)
   claim @are_joined(start, result.start) and @are_joined(start, result.end)
+  claim @were_joined(start, result.start, result.statement)
+    and @were_joined(result.end, end, result.statement)
+  claim every time: Int {
+    if time >= 0 and @were_joined(start, end, time) { result.statement < time }
+  }
 
   var left = start, right = end
+  spec var climbed: Int = -1  // The statement of the last edge that was climbed.
   loop {
+    decreases @time_since(left) + @time_since(right)
+    invariant climbed < @joined_at(left) and climbed < @joined_at(right)
+    invariant every time: Int {
+      if time > climbed {
+        @were_joined(start, left, time) and @were_joined(end, right, time)
+      } else {
+        time < 0 or not @were_joined(start, end, time)
+      }
+    }
+
     invariant left != right and @are_joined(start, left) and @are_joined(start, right)
 
     is_left_older = @joined_at(left) < @joined_at(right)
     climber = if is_left_older { left } else { right }
     edge = @nodes[climber].edge else panic("a chain's ends are two nodes of one set")
+    spec climbed = edge.link.statement
     if is_left_older { left = edge.parent } else { right = edge.parent }
     if left == right {
       return if is_left_older { edge.link } else { edge.link.reversed() }

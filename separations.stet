@@ -51,6 +51,7 @@ internal fn Separations.transfer(edit self, absorbed: Size, kept: Size) {
   proved require absorbed < @size() and kept < @size()
   require absorbed != kept and @between(absorbed, kept) is none
   claim never panics
+  claim terminates
   claim @size() == (old self).size()
   claim every other: Size { @entry(absorbed, other) is none }
   claim every other: Size {
@@ -66,6 +67,7 @@ internal fn Separations.transfer(edit self, absorbed: Size, kept: Size) {
   }
 
   while @by_group[absorbed].size > 0 {
+    decreases @by_group[absorbed].size
     invariant every other: Size {
       @entry(absorbed, other) is none
         or @entry(absorbed, other) == (old self).entry(absorbed, other)

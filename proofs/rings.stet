@@ -40,6 +40,13 @@ spec fn Partition.is_passed(self, node: Size, start: Size, end: Size) -> Bool {
   }
 }
 
+// How many steps it takes around a ring from start to end.
+spec fn Partition.steps_between(self, start: Size, end: Size) -> Int {
+  ring_size = @steps[@nodes[@roots[end]].next].count + 1
+  difference = @steps[start].count - @steps[end].count
+  if difference >= 0 { difference } else { difference + ring_size }
+}
+
 // The way from an absorbed node to its new root goes around all of the kept ring too.
 spec fn steps_after_join(steps: [Steps], roots: [Size], absorbed: Size, kept_size: Int) -> [Steps] {
   range_list(0, steps.size).map(at => if roots.get(at) == absorbed {
