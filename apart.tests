@@ -62,6 +62,15 @@ test "a separation survives merges on both sides" {
     == Refusal { statement: :same("a", "d"), conflict: :separated, because }
 }
 
+test "a separation that already follows is recorded, and the first reason stands" {
+  var groups = Groups<Int, Text>.new()
+  groups.separate(1, 2)
+  groups.merge(2, 3)
+  groups.separate(3, 1)
+  expect groups.statements == [:different(1, 2), :same(2, 3), :different(3, 1)]
+  expect groups.explain(1, 3) == [:different(1, 2), :same(2, 3)]
+}
+
 test "two keys that differ from a third may still be the same" {
   var groups = Groups<Int, Text>.new()
   groups.separate(1, 2)
@@ -128,6 +137,16 @@ test "a restriction that the others make needless isn't cited" {
   groups.restrict("b", ["green", "pink"])
   expect groups.explain("a", "b")
     == [:one_of("a", ["red", "blue"]), :one_of("b", ["green", "pink"])]
+}
+
+test "a few labels can all be named, and a restriction that takes none away isn't cited" {
+  var groups = Groups<Int, Bool>.new()
+  groups.restrict(1, [true, false])
+  groups.restrict(2, [false, true])
+  expect groups.classify(1, 2) == :undecided
+  groups.restrict(1, [true])
+  groups.restrict(2, [false])
+  expect groups.explain(1, 2) == [:one_of(1, [true]), :one_of(2, [false])]
 }
 
 test "different groups may take the same label" {
