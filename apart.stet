@@ -176,7 +176,9 @@ pub fn Groups.restrict(edit self, key: K, labels: [L]) fails Refusal<K, L> {
   }
 
   root = @root_or_add(key)
+  prove any label in labels { @labels.blame(root, label) is none }
   @labels.restrict(root, labels, @statements.size)
+  prove @labels.has_label(root)
   @statements.push(statement)
 }
 
