@@ -74,14 +74,16 @@ pub fn Partition.add(edit self) {
   @steps = proof_only(@steps + [Steps { count: 0 }])
 }
 
-pub fn Partition.root(self, node: Size) -> Size {
+internal fn Partition.root(self, node: Size) -> Size {
+  proved require node < @roots.size
+  claim never panics
   claim terminates
-  claim node < @roots.size and result == @roots[node]
+  claim result == @roots[node]
 
   var at = node
   while @nodes[at].edge is some(edge) {
     decreases @time_since(at)
-    invariant at == node or (node < @roots.size and at < @roots.size and @roots[at] == @roots[node])
+    invariant @are_joined(at, node)
 
     at = edge.parent
   }
@@ -107,7 +109,6 @@ internal fn Partition.join(edit self, link: Link) -> Joined? {
   proved require link.statement >= @time()
   claim never panics
   spec ends = ((old @roots)[link.start], (old @roots)[link.end])
-  claim link.start < old @roots.size and link.end < old @roots.size
   claim (result is none) == (ends.0 == ends.1)
   claim @weight() == (old self).weight() and @time() <= link.statement + 1
   claim match result {
@@ -125,6 +126,7 @@ internal fn Partition.join(edit self, link: Link) -> Joined? {
   is_first_lighter = @nodes[first].weight < @nodes[second].weight
   (absorbed, kept) = if is_first_lighter { (first, second) } else { (second, first) }
   upward = if is_first_lighter { link } else { link.reversed() }
+  proof two_sets_fit(self, kept, absorbed)
   @nodes[absorbed].edge = Edge { parent: kept, link: upward }
   @nodes[kept].weight += @nodes[absorbed].weight
   @history = proof_only(@history + range_list(@history.size, link.statement + 1).map(_ => @roots))
@@ -300,3 +302,8 @@ pub spec fn Partition.weight(self) -> Int {
 
 // Any set's weight can grow, and still fit in a Size.
 pub spec fn Partition.has_room(self) -> Bool { @weight() < 1 << 56 }
+
+proof fn two_sets_fit(partition: Partition, a: Size, b: Size) {
+  require a != b and partition.roots.get(a) == a and partition.roots.get(b) == b
+  claim partition.nodes[a].weight + partition.nodes[b].weight <= partition.weight()
+}
