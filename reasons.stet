@@ -50,8 +50,13 @@ fn Groups.separation_reasons(self, number: Size, a: K, b: K) -> Cited {
   (near, far) = if @are_same(a, left) { (left, right) } else { (right, left) }
   var cited = Cited()
   @cite_merges(edit cited, a, near)
+  spec before = cited
   cited.add(number)
   @cite_merges(edit cited, far, b)
+  prove every world: World<K, L> {
+    if @hold_in(cited, world) { @hold_in(before, world) and not world.agrees(left, right) }
+  }
+
   cited
 }
 
@@ -75,9 +80,14 @@ fn Groups.exclusion_reasons(self, key: K, labels: [L]) -> Cited {
   claim @has_numbers(result)
 
   if labels.is_empty() { return Cited() }
+  proof shared_label_is_in_tables(self, key, key)
   numbers = @labels.ruling_out(@partition.root(@node(key)), labels)
   wanted: Choice<L> = :only(Set.of(labels))
   prove wanted.has(labels[0])
+  prove every label in labels {
+    any number in numbers { @omits(number, label) }
+  }
+
   prove @omit_all(numbers, wanted)
   @restriction_reasons(numbers, wanted, key, key)
 }
@@ -103,6 +113,14 @@ fn Groups.restriction_reasons(self, numbers: [Size], wanted: Choice<L>, a: K, b:
   prove every number in numbers { distinct.has(number) }
   prove every at, number in distinct {
     number < @statements.size and @statements[number] is :one_of(_, labels) and labels == lists[at]
+  }
+
+  prove every number in numbers {
+    every label: L {
+      if @omits(number, label) {
+        any labels in lists { not labels.has(label) }
+      }
+    }
   }
 
   prove if @omit_all(numbers, wanted) { clash.rules_out(lists, wanted) }
