@@ -113,8 +113,6 @@ pub fn Groups.merge(edit self, a: K, b: K) fails Refusal<K, L> {
   _ = @node_or_add(a)
   _ = @node_or_add(b)
   prove @has_groups_of(old self)
-  prove @are_separated(a, b) == (old self).are_separated(a, b)
-  prove @share_a_label(a, b) == (old self).share_a_label(a, b)
   if @try_join(a, b) { return }
   prove (old self).knows(a) and (old self).knows(b)
   if @separation(a, b) is some(number) {

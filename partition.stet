@@ -83,7 +83,6 @@ internal fn Partition.root(self, node: Size) -> Size {
   var at = node
   while @nodes[at].edge is some(edge) {
     decreases @time_since(at)
-    invariant @are_joined(at, node)
 
     at = edge.parent
   }
@@ -139,6 +138,8 @@ internal fn Partition.join(edit self, link: Link) -> Joined? {
   after_kept = @nodes[kept].next
   @nodes[kept].next = @nodes[absorbed].next
   @nodes[absorbed].next = after_kept
+
+  // The ring and the history both take in the new edge, one part of each claim at a time.
   prove every at in 0..@nodes.size { (old self).is_in_ring(at) }
   prove every at in 0..@nodes.size { @is_in_ring(at) }
   prove @has_rings()
@@ -146,11 +147,6 @@ internal fn Partition.join(edit self, link: Link) -> Joined? {
     and (old self).edges_match_joins()
     and (old self).edges_never_tie()
     and every roots in old @history { roots.size <= @nodes.size }
-  prove every at, node in @nodes { at == absorbed or node.edge == (old @nodes)[at].edge }
-  prove @time() == link.statement + 1
-  prove every at: Size, time: Int {
-    if 0 <= time <= link.statement { @root_at(at, time) == (old self).root_at(at, time) }
-  }
 
   prove @trees_tell_history()
   prove @edges_match_joins()
@@ -214,7 +210,6 @@ internal fn Partition.chain(self, start: Size, end: Size) -> List<Link> {
 
     invariant leads(chain, start, at)
     invariant every link in ahead { @links.has(link) }
-    invariant @are_joined(start, at)
     invariant every link in ahead {
       @are_joined(start, link.start) and @are_joined(start, link.end)
     }

@@ -109,7 +109,6 @@ proof fn some_world_merges<K: Key + Copy + Owned, L: Key + Copy + Owned>(
     if groups.knows(key) { keys.has(key) }
   }
 
-  prove keys.has(x) and keys.has(y)
   prove every world: World<K, L> {
     if groups.depicts(world, keys, a, b) {
       every said in groups.statements { world.bears_out(said) }
