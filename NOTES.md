@@ -19,6 +19,8 @@
    it.
 5. I'm never asked what already follows, and no open question is left out: each pair of groups
    that's undecided is listed once, and no other pair is.
+6. I only see keys that I added, or named in a statement that was accepted. `all` lists each of
+   them once, in the group that `members` and `classify` say it's in.
 
 ## Other rules
 - A key that was never mentioned can be asked about. It's the same as itself, undecided against

@@ -71,25 +71,35 @@ each call, and may look at every key and every pair of groups. So in a large col
 pairs in batches, and `classify` each before you ask, since an earlier answer may have settled it.
 
 ## What's proved
-The proofs cover every call that returns or is refused. They're checked with Int keys and labels,
-and other types run the same generic code. [rules.stet](rules.stet) defines their terms.
+The proofs are checked with Int keys and labels, and other types run the same generic code.
+[rules.stet](rules.stet) defines their terms.
+- Every call in the table ends, and doesn't panic, as long as there's memory for it.
 - A merge is refused exactly when it would join separated keys or leave a group with no permitted
   label. A separation is refused exactly when its keys are in one group, and a restriction exactly
-  when it would leave no label.
-- A refusal changes nothing.
-- A merge joins its two groups and no others, and no other statement changes the groups.
+  when it would leave no label. `record` follows the same rules.
+- A refusal changes nothing. It names the statement that was refused, and the right `conflict`.
+- A merge joins its two groups and no others, and no other call changes the groups.
 - Every accepted statement stays true. Merged keys stay together, separated keys stay apart, and
   each group has a label left. Its labels are exactly those that all of its restrictions name.
+- A new collection knows no keys. `add` or an accepted statement makes its own keys known, and no
+  others. No key is ever forgotten.
 - `classify` says same exactly for keys in one group, and different exactly for those whose merge
   would be refused.
+- An undecided pair is really open. Either answer could be true along with everything that was said.
 - `explain` and each refusal cite only accepted statements, and those are enough: however the keys
-  are grouped and labeled, if the cited statements hold, so does the answer or the refusal.
-- `undecided` lists only undecided pairs of groups, and none twice. It lists all of them, unless it
-  has reached its limit.
+  are grouped and labeled, if the cited statements hold, so does the answer or the refusal. For an
+  undecided pair, `explain` cites nothing.
+- `undecided` lists only undecided pairs of known keys, and no pair of groups twice. It lists all of
+  them, unless it has reached its limit, which it never passes. It names each group by its oldest
+  key, and orders the pairs by their newer key and then their older.
+- `members` lists exactly the keys of a key's group. `all` lists each group of known keys once, with
+  exactly its keys. Both put the oldest first, and repeat no key.
 
 ## What's only tested
 These are compared with a slow model of the spec, or checked by examples and large inputs:
-- Every call ends, and doesn't panic. Indexes and a few internal assumptions are checked at run time.
 - No cited statement can be left out. A different and shorter reason may still exist.
-- A refusal's `statement` and `conflict`, `members` and `all`, the order of every list, the printed
-  wording, and the speed.
+- Which reason is given when there are several, and the order of its statements.
+- With a limit, the pairs that `undecided` returns are the first ones of the whole list.
+- When one statement makes two keys known, the first counts as the older.
+- How statements and refusals print.
+- The speed. The large inputs would show a step that had become quadratic, but not a small slowdown.
