@@ -1,6 +1,9 @@
 // Checks that a question takes about as long as recording the statements and reading the answer.
 // Both are timed in one run, so the speed of the machine doesn't matter.
-import apart { Groups }
+import apart { Groups, Statement }
+import random
+
+type Said = Statement<Int, Int>
 
 // A question that's in order takes up to a few times its baseline. The rest is left for noise.
 const slack = 25
@@ -20,6 +23,18 @@ fn verify_time(what: Str, baseline: Duration, question: fn()) {
   panic("{what} took over {slack} times its baseline of {baseline}")
 }
 
+// Returns a collection of the statements that aren't refused, and how long it took to record them.
+fn recorded(statements: [Said]) -> (Groups<Int, Int>, Duration) {
+  var groups = Groups<Int, Int>.new()
+  time = time_of(() => {
+    for statement in statements {
+      groups.record(statement) catch _ {}
+    }
+  })
+
+  (groups, time)
+}
+
 // Each record is restricted to its postcode, which only three others have.
 fn postcodes() {
   var groups = Groups<Int, Int>.new()
@@ -34,4 +49,46 @@ fn postcodes() {
   })
 }
 
-fn main() { postcodes() }
+// Draws each key's labels from a pool, whose size decides how many pairs are open. A few keys have
+// no restriction, and some are merged or separated.
+fn drawn_labels(edit rng: random.Rng, key_count: Int, labels_per_key: Int, pool: Int) {
+  var statements = List<Said>()
+  for key in 0..key_count {
+    if rng.below(2_000) == 0 {
+      statements.push(:same(key, key))
+    } else {
+      statements.push(:one_of(key, List.filled_by(labels_per_key, _ => rng.below(pool))))
+    }
+
+    match rng.below(8) {
+      0 => statements.push(:same(key, rng.below(key + 1)))
+      1 => statements.push(:different(key, rng.below(key + 1)))
+      2 => statements.push(:same(key, -1 - key))
+      else => {}
+    }
+  }
+
+  (groups, recording) = recorded(statements)
+  pairs = groups.undecided()
+  reading = time_of(() => {
+    if pairs.any(((a, b)) => groups.classify(a, b) != :undecided) { panic("a pair is wrong") }
+  })
+
+  what = "listing pairs of {key_count} keys with {labels_per_key} labels each, out of {pool}"
+  verify_time(what, recording + reading, () => { _ = groups.undecided() })
+  verify_time(what, recording + reading, () => { _ = groups.undecided(limit: pairs.size / 2) })
+}
+
+fn main() {
+  var rng = random.new(1)
+  for labels_per_key in [1, 3, 20] {
+    for partners_per_key in [1, 10] {
+      pool = 10_000 * labels_per_key * labels_per_key / partners_per_key
+      drawn_labels(edit rng, 10_000, labels_per_key, pool)
+    }
+  }
+
+  // Here most pairs are open, and many share more than one label.
+  for pool in [2, 200, 10_000] { drawn_labels(edit rng, 600, 200, pool) }
+  postcodes()
+}
