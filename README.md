@@ -66,9 +66,12 @@ be taken back. To undo one, `record` the others in a new collection, and `add` a
 ## Speed
 `merge`, `separate` and `restrict` take amortized logarithmic time, plus a pass over the labels.
 `classify` takes logarithmic time, plus a pass over the smaller set of labels. `explain` takes time
-by the statements that it considers, and not by the size of the groups. `undecided` starts afresh on
-each call, and may look at every key and every pair of groups. So in a large collection, take the
-pairs in batches, and `classify` each before you ask, since an earlier answer may have settled it.
+by the statements that it considers, and not by the size of the groups.
+
+`undecided` starts afresh on each call, and may pass over every key, label and separation again. So
+in a large collection, take the pairs in batches, and `classify` each before you ask, since an
+earlier answer may have settled it. When each group has just a few labels, it doesn't compare those
+that share none, so restricting each record to its postcode, say, keeps a large review quick.
 
 ## What's proved
 The proofs are checked with Int keys and labels, and other types run the same generic code.

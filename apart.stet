@@ -5,6 +5,7 @@ pub module
 part reasons, rules, wording, proofs/tables, proofs/worlds
 
 import ./clash { Choice }
+import ./label_index { LabelIndex }
 import ./labels { Labels }
 import ./partition { Joined, Link, Partition }
 import ./separations { Separations }
@@ -330,49 +331,37 @@ pub fn Groups.undecided(self, limit: Size? = none) -> List<(K, K)> {
   }
 
   proof undecided_is_in_tables(self)
-  var pairs = List<(K, K)>(), oldest_nodes = Map<Size, Size>()
+
+  // The index knows each group so far by its oldest node.
+  var pairs = List<(K, K)>(), seen_roots = Set<Size>(), index = LabelIndex<L>.new()
   for node in 0..@keys.size {
     invariant if limit is some(most) { pairs.size <= most }
-    invariant every root, oldest in oldest_nodes {
-      oldest < node and @partition.roots[oldest] == root
+    invariant every root: Size {
+      seen_roots.has(root) == any seen in 0..node { @partition.roots[seen] == root }
     }
 
-    invariant every seen in 0..node { oldest_nodes.has(@partition.roots[seen]) }
-    invariant @has_oldest_in_order(oldest_nodes)
-    invariant @are_in_order(pairs)
-    invariant every pair in pairs { @keys.position(pair.1) is some(newer) and newer < node }
-    invariant @are_open_and_distinct(pairs) and @lists_all_among(pairs, oldest_nodes)
-    invariant every pair in pairs {
-      @is_among(pair.0, oldest_nodes) and @is_among(pair.1, oldest_nodes)
-    }
+    invariant @has_indexed(index, node) and @lists_pairs_before(pairs, 0, node)
 
+    if limit == pairs.size { return pairs }
     root = @partition.root(node)
-    if oldest_nodes.has(root) { continue }
-    prove @is_oldest(@keys.key_at(node))
-    for other, other_node in oldest_nodes {
-      invariant @are_in_order(pairs)
-      invariant every pair in pairs { @precedes(pair, _rest, node) }
+    if not seen_roots.add(root) { continue }
+    labels = @labels.of(root)
+    candidates = index.candidates(labels)
+    for at, older in candidates {
       invariant if limit is some(most) { pairs.size <= most }
-      invariant @are_open_and_distinct(pairs) and @lists_all_among(pairs, oldest_nodes)
-      invariant every pair in pairs {
-        @is_among(pair.0, oldest_nodes)
-          and (@is_among(pair.1, oldest_nodes)
-            or (@group(pair.1) == root and @group(pair.0) is some(done) and not _rest.has(done)))
-      }
-
-      invariant every done, _ in oldest_nodes {
-        if not _rest.has(done) and @is_open(done, root) { @lists(pairs, done, root) }
-      }
+      invariant @lists_pairs_before(pairs, candidates.get(at) else node, node)
 
       if limit == pairs.size { return pairs }
-      if not @must_differ(root, other) {
-        pairs.push((@keys.key_at(other_node), @keys.key_at(node)))
+      prove root < @separations.size()
+      if not @must_differ(root, @partition.root(older)) {
+        pairs.push((@keys.key_at(older), @keys.key_at(node)))
       }
     }
 
-    oldest_nodes[root] = node
+    index.add(node, labels)
   }
 
+  proof no_question_is_left_out(self, pairs)
   pairs
 }
 

@@ -107,40 +107,6 @@ spec fn Groups.is_open(self, first: Size, second: Size) -> Bool {
   }
 }
 
-// The pair has a key from each of these groups.
-spec fn Groups.names(self, pair: (K, K), first: Size?, second: Size?) -> Bool {
-  (@group(pair.0) == first and @group(pair.1) == second)
-    or (@group(pair.0) == second and @group(pair.1) == first)
-}
-
-spec fn Groups.lists(self, pairs: [(K, K)], first: Size, second: Size) -> Bool {
-  any pair in pairs { @names(pair, first, second) }
-}
-
-// The key's group is one of those that the map has.
-spec fn Groups.is_among(self, key: K, by_root: Map<Size, Size>) -> Bool {
-  @group(key) is some(root) and by_root.has(root)
-}
-
-spec fn Groups.lists_all_among(self, pairs: [(K, K)], by_root: Map<Size, Size>) -> Bool {
-  every first: Size, second: Size {
-    if by_root.has(first) and by_root.has(second) and @is_open(first, second) {
-      @lists(pairs, first, second)
-    }
-  }
-}
-
-spec fn Groups.are_open_and_distinct(self, pairs: [(K, K)]) -> Bool {
-  (every pair in pairs {
-    @group(pair.0) is some(first) and @group(pair.1) is some(second) and @is_open(first, second)
-  })
-    and every later in 0..pairs.size {
-      every at in 0..later {
-        not @names(pairs[at], @group(pairs[later].0), @group(pairs[later].1))
-      }
-    }
-}
-
 proof fn undecided_is_in_tables<K: Key + Copy + Owned, L: Key + Copy + Owned>(
   groups: Groups<K, L>,
 ) {
@@ -160,17 +126,84 @@ spec fn Groups.lists_members(self, keys: [K], root: Size, count: Int) -> Bool {
   }
 }
 
-// Each of the map's nodes is the oldest of its group, and they come oldest first.
-spec fn Groups.has_oldest_in_order(self, by_root: Map<Size, Size>) -> Bool {
-  (every _, node in by_root { node < @keys.size and @is_oldest(@keys.key_at(node)) })
-    and every later in 0..by_root.size {
-      every at in 0..later { by_root.value_at(at) < by_root.value_at(later) }
+// No earlier node is in this one's group.
+spec fn Groups.is_first(self, node: Size) -> Bool {
+  node < @keys.size
+    and every earlier in 0..node { @partition.roots[earlier] != @partition.roots[node] }
+}
+
+// The index has the first node of each group that starts before `end`, under each of its labels.
+spec fn Groups.has_indexed(self, index: LabelIndex<L>, end: Int) -> Bool {
+  (every node in index.groups { node < end and @is_first(node) }) and every node: Size, label: L {
+    if node < end and @is_first(node) and @labels.blame(@partition.roots[node], label) is none {
+      index.offers(node, label)
+    }
+  }
+}
+
+// These are the first nodes of two undecided groups, with the older first.
+spec fn Groups.is_question(self, older: Size, newer: Size) -> Bool {
+  older < newer
+    and @is_first(older)
+    and @is_first(newer)
+    and @is_open(@partition.roots[older], @partition.roots[newer])
+}
+
+// The list has just the questions that come before the one about these two nodes, in order.
+spec fn Groups.lists_pairs_before(self, pairs: [(K, K)], older: Int, newer: Int) -> Bool {
+  (every pair in pairs {
+    @keys.position(pair.0) is some(first)
+      and @keys.position(pair.1) is some(second)
+      and @is_question(first, second)
+      and (second < newer or (second == newer and first < older))
+  })
+    and (every first: Size, second: Size {
+      if @is_question(first, second) and (second < newer or (second == newer and first < older)) {
+        pairs.has((@keys.key_at(first), @keys.key_at(second)))
+      }
+    })
+    and every later in 0..pairs.size {
+      every at in 0..later { @comes_before(pairs[at], pairs[later]) }
     }
 }
 
-// The pair comes before any that has one of the map's nodes as its older key, and this newer one.
-spec fn Groups.precedes(self, pair: (K, K), by_root: SpecMap<Size, Size>, newer: Size) -> Bool {
-  @keys.position(pair.0) is some(first)
-    and @keys.position(pair.1) is some(second)
-    and (second < newer or (second == newer and every _, older in by_root { first < older }))
+spec fn Groups.comes_before(self, pair: (K, K), other: (K, K)) -> Bool {
+  @is_older(pair.1, other.1) or (pair.1 == other.1 and @is_older(pair.0, other.0))
+}
+
+proof fn some_node_is_first<K: Key + Copy + Owned, L: Key + Copy + Owned>(
+  groups: Groups<K, L>,
+  node: Size,
+) {
+  require node < groups.keys.size
+  decreases node
+  claim any first: Size {
+    groups.is_first(first) and groups.partition.are_joined(first, node)
+  }
+
+  prove every earlier in 0..node {
+    any first: Size {
+      groups.is_first(first) and groups.partition.are_joined(first, earlier)
+    }
+  } by {
+    some_node_is_first(groups, earlier)
+  }
+}
+
+proof fn no_question_is_left_out<K: Key + Copy + Owned, L: Key + Copy + Owned>(
+  groups: Groups<K, L>,
+  pairs: [(K, K)],
+) {
+  require groups.lists_pairs_before(pairs, 0, groups.keys.size)
+  claim every a: K, b: K {
+    if groups.knows(a) and groups.knows(b) and groups.is_undecided(a, b) {
+      any pair in pairs { groups.straddle(pair.0, pair.1, a, b) }
+    }
+  } by {
+    if groups.keys.position(a) is some(first) and groups.keys.position(b) is some(second) {
+      undecided_is_in_tables(groups)
+      some_node_is_first(groups, first)
+      some_node_is_first(groups, second)
+    }
+  }
 }

@@ -49,6 +49,17 @@ fn postcodes() {
   })
 }
 
+// The first pair doesn't take a pass over its groups' labels.
+fn first_question() {
+  labels = List.filled_by(100_000, label => label)
+  (groups, recording) = recorded([:one_of(0, labels), :one_of(1, labels)])
+  verify_time("asking for the first pair", recording, () => {
+    for _ in 0..1_000 {
+      if groups.undecided(limit: 1) != [(0, 1)] { panic("the first pair is wrong") }
+    }
+  })
+}
+
 // Draws each key's labels from a pool, whose size decides how many pairs are open. A few keys have
 // no restriction, and some are merged or separated.
 fn drawn_labels(edit rng: random.Rng, key_count: Int, labels_per_key: Int, pool: Int) {
@@ -91,4 +102,5 @@ fn main() {
   // Here most pairs are open, and many share more than one label.
   for pool in [2, 200, 10_000] { drawn_labels(edit rng, 600, 200, pool) }
   postcodes()
+  first_question()
 }
