@@ -94,7 +94,8 @@ The proofs are checked with Int keys and labels, and other types run the same ge
   undecided pair, `explain` cites nothing.
 - `undecided` lists only undecided pairs of known keys, and no pair of groups twice. It lists all of
   them, unless it has reached its limit, which it never passes. It names each group by its oldest
-  key, and orders the pairs by their newer key and then their older.
+  key, and orders the pairs by their newer key and then their older. With a limit, it returns the
+  first ones.
 - `members` lists exactly the keys of a key's group. `all` lists each group of known keys once, with
   exactly its keys. Both put the oldest first, and repeat no key.
 
@@ -102,7 +103,6 @@ The proofs are checked with Int keys and labels, and other types run the same ge
 These are compared with a slow model of the spec, or checked by examples and large inputs:
 - No cited statement can be left out. A different and shorter reason may still exist.
 - Which reason is given when there are several, and the order of its statements.
-- With a limit, the pairs that `undecided` returns are the first ones of the whole list.
 - When one statement makes two keys known, the first counts as the older.
 - How statements and refusals print.
 - The speed. The large inputs would show a step that had become quadratic, but not a small slowdown.

@@ -330,6 +330,8 @@ pub fn Groups.undecided(self, limit: Size? = none) -> List<(K, K)> {
     }
   }
 
+  claim @skips_no_pair(result)
+
   proof undecided_is_in_tables(self)
 
   // The index knows each group so far by its oldest node.
@@ -342,17 +344,20 @@ pub fn Groups.undecided(self, limit: Size? = none) -> List<(K, K)> {
 
     invariant @has_indexed(index, node) and @lists_pairs_before(pairs, 0, node)
 
+    proof no_pair_is_skipped(self, pairs, 0, node)
     if limit == pairs.size { return pairs }
     root = @partition.root(node)
     if not seen_roots.add(root) { continue }
     labels = @labels.of(root)
     candidates = index.candidates(labels)
+    prove every older in candidates { older < node }
     for at, older in candidates {
       invariant if limit is some(most) { pairs.size <= most }
       invariant @lists_pairs_before(pairs, candidates.get(at) else node, node)
 
+      proof no_pair_is_skipped(self, pairs, older, node)
       if limit == pairs.size { return pairs }
-      prove root < @separations.size()
+      prove older < @keys.size and node < @keys.size and root < @separations.size()
       if not @must_differ(root, @partition.root(older)) {
         pairs.push((@keys.key_at(older), @keys.key_at(node)))
       }
@@ -361,6 +366,7 @@ pub fn Groups.undecided(self, limit: Size? = none) -> List<(K, K)> {
     index.add(node, labels)
   }
 
+  proof no_pair_is_skipped(self, pairs, 0, @keys.size)
   proof no_question_is_left_out(self, pairs)
   pairs
 }

@@ -88,16 +88,27 @@ pub spec fn Groups.is_oldest(self, key: K) -> Bool {
   }
 }
 
-// Each pair has two groups' oldest keys, with the older first. The pairs are ordered by their newer
-// key, and then their older.
+// Pairs are ordered by their newer key, and then their older.
+pub spec fn Groups.comes_before(self, pair: (K, K), other: (K, K)) -> Bool {
+  @is_older(pair.1, other.1) or (pair.1 == other.1 and @is_older(pair.0, other.0))
+}
+
+// Each pair has two groups' oldest keys, with the older first, and comes before the next pair.
 pub spec fn Groups.are_in_order(self, pairs: [(K, K)]) -> Bool {
   (every pair in pairs {
     @is_oldest(pair.0) and @is_oldest(pair.1) and @is_older(pair.0, pair.1)
-  })
-    and every at in 1..pairs.size {
-      @is_older(pairs[at - 1].1, pairs[at].1)
-        or (pairs[at - 1].1 == pairs[at].1 and @is_older(pairs[at - 1].0, pairs[at].0))
+  }) and every at in 1..pairs.size { @comes_before(pairs[at - 1], pairs[at]) }
+}
+
+// Any undecided pair of groups that's missing from the list would come after all of it.
+pub spec fn Groups.skips_no_pair(self, pairs: [(K, K)]) -> Bool {
+  opaque  // Most proofs don't need this, and it slows them down.
+  every a: K, b: K {
+    if @is_older(a, b) and @is_undecided(a, b) {
+      (any pair in pairs { @straddle(pair.0, pair.1, a, b) })
+        or every pair in pairs { @comes_before(pair, (a, b)) }
     }
+  }
 }
 
 // The keys that it knew before have kept their places, so any that it has learned come after them.

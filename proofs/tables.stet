@@ -167,10 +167,6 @@ spec fn Groups.lists_pairs_before(self, pairs: [(K, K)], older: Int, newer: Int)
     }
 }
 
-spec fn Groups.comes_before(self, pair: (K, K), other: (K, K)) -> Bool {
-  @is_older(pair.1, other.1) or (pair.1 == other.1 and @is_older(pair.0, other.0))
-}
-
 proof fn some_node_is_first<K: Key + Copy + Owned, L: Key + Copy + Owned>(
   groups: Groups<K, L>,
   node: Size,
@@ -198,6 +194,29 @@ proof fn no_question_is_left_out<K: Key + Copy + Owned, L: Key + Copy + Owned>(
   claim every a: K, b: K {
     if groups.knows(a) and groups.knows(b) and groups.is_undecided(a, b) {
       any pair in pairs { groups.straddle(pair.0, pair.1, a, b) }
+    }
+  } by {
+    if groups.keys.position(a) is some(first) and groups.keys.position(b) is some(second) {
+      undecided_is_in_tables(groups)
+      some_node_is_first(groups, first)
+      some_node_is_first(groups, second)
+    }
+  }
+}
+
+proof fn no_pair_is_skipped<K: Key + Copy + Owned, L: Key + Copy + Owned>(
+  groups: Groups<K, L>,
+  pairs: [(K, K)],
+  older: Int,
+  newer: Int,
+) {
+  require groups.lists_pairs_before(pairs, older, newer)
+  claim groups.skips_no_pair(pairs)
+
+  prove every a: K, b: K {
+    if groups.is_older(a, b) and groups.is_undecided(a, b) {
+      (any pair in pairs { groups.straddle(pair.0, pair.1, a, b) })
+        or every pair in pairs { groups.comes_before(pair, (a, b)) }
     }
   } by {
     if groups.keys.position(a) is some(first) and groups.keys.position(b) is some(second) {
