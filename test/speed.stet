@@ -90,6 +90,22 @@ fn drawn_labels(edit rng: random.Rng, key_count: Int, labels_per_key: Int, pool:
   verify_time(what, recording + reading, () => { _ = groups.undecided(limit: pairs.size / 2) })
 }
 
+// Each of many restrictions takes away one label, and they're all at the far end of a long chain.
+fn far_restrictions() {
+  length = 100_000
+  all = List.filled_by(400, label => label)
+  var statements: List<Said> = List.filled_by(length, key => :same(key, key + 1))
+  for label in all {
+    key = if label == 0 { -1 } else { length - label }
+    statements.push(:one_of(key, all.filter(other => other != label)))
+  }
+
+  (groups, recording) = recorded(statements)
+  verify_time("explaining by far restrictions", recording, () => {
+    if groups.explain(0, -1).size != statements.size - 1 { panic("the reason is wrong") }
+  })
+}
+
 fn main() {
   var rng = random.new(1)
   for labels_per_key in [1, 3, 20] {
@@ -103,4 +119,5 @@ fn main() {
   for pool in [2, 200, 10_000] { drawn_labels(edit rng, 600, 200, pool) }
   postcodes()
   first_question()
+  far_restrictions()
 }
