@@ -106,6 +106,44 @@ fn far_restrictions() {
   })
 }
 
+type Order = forward | backward | shuffled
+
+// Draws one group as a tree, in which each key is merged with one of the `reach` keys before it.
+// Restrictions all over it leave only the label 0, which the key -1 doesn't have.
+fn drawn_tree(edit rng: random.Rng, reach: Int, order: Order) {
+  size = 100_000
+  all = List.filled_by(500, label => label)
+  var statements = List<Said>()
+  for key in 1..size {
+    statements.push(:same(key, key - 1 - rng.below(min(key, reach))))
+  }
+
+  for label in all {
+    key = if label == 0 { -1 } else { rng.below(size) }
+    statements.push(:one_of(key, all.filter(other => other != label)))
+  }
+
+  match order {
+    :forward => {}
+    :backward => statements.reverse()
+    :shuffled => rng.shuffle(edit statements)
+  }
+
+  var (groups, recording) = recorded(statements)
+  what = "finding a reason in a tree of reach {reach}, built {order}"
+  for key in [0, rng.below(size), size - 1] {
+    verify_time(what, recording, () => { _ = groups.explain(key, size / 2) })
+    verify_time(what, recording, () => { _ = groups.explain(-1, key) })
+    contradictions: List<Said> = [:same(key, -1), :one_of(key, all[1..])]
+    for refused in contradictions {
+      verify_time(what, recording, () => {
+        groups.record(refused) catch _ { return }
+        panic("a contradiction was accepted")
+      })
+    }
+  }
+}
+
 fn main() {
   var rng = random.new(1)
   for labels_per_key in [1, 3, 20] {
@@ -117,6 +155,10 @@ fn main() {
 
   // Here most pairs are open, and many share more than one label.
   for pool in [2, 200, 10_000] { drawn_labels(edit rng, 600, 200, pool) }
+  for reach in [1, 3, 1_000] {
+    for order in Order.all { drawn_tree(edit rng, reach, order) }
+  }
+
   postcodes()
   first_question()
   far_restrictions()
