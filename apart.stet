@@ -7,7 +7,7 @@ part reasons, rules, wording, proofs/tables, proofs/worlds
 import ./clash { Choice }
 import ./label_index { LabelIndex }
 import ./labels { Labels }
-import ./partition { Joined, Link, Partition }
+import ./partition { Joined, Link, Partition, Trail }
 import ./separations { Separations }
 
 // Something that the user has said.

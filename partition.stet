@@ -4,7 +4,7 @@
 // made it. The lighter of two trees goes under the heavier, which keeps a tree's height within the
 // logarithm of its weight.
 
-part proofs/history, proofs/rings
+part trails, proofs/history, proofs/rings
 
 pub type Partition {
   nodes: List<Node> = [],

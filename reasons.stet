@@ -125,9 +125,13 @@ fn Groups.restriction_reasons(self, numbers: [Size], wanted: Choice<L>, a: K, b:
 
   prove if @omit_all(numbers, wanted) { clash.rules_out(lists, wanted) }
   needed = clash.needed(lists, wanted)
-  var cited = Cited()
+  var cited = Cited(), trail = Trail()
   for done, at in needed {
-    invariant @has_numbers(cited)
+    invariant @has_numbers(cited) and @partition.is_trail(trail)
+    invariant every world: World<K, L> {
+      if @hold_in(cited, world) and world.agrees(a, b) { @all_agree(trail, a, world) }
+    }
+
     invariant every world: World<K, L> {
       if @hold_in(cited, world) and world.agrees(a, b) {
         every earlier in 0..done {
@@ -138,7 +142,7 @@ fn Groups.restriction_reasons(self, numbers: [Size], wanted: Choice<L>, a: K, b:
 
     spec before = cited
     (key, _) = @restriction(distinct[at])
-    @cite_merges(edit cited, if @are_same(a, key) { a } else { b }, key)
+    @cite_further_merges(edit cited, edit trail, if @are_same(a, key) { a } else { b }, key)
     cited.add(distinct[at])
     prove every world: World<K, L> {
       if @hold_in(cited, world) { @hold_in(before, world) }
@@ -176,5 +180,36 @@ fn Groups.cite_merges(self, edit cited: Cited, start: K, end: K) {
     }
 
     cited.add(link.statement)
+  }
+}
+
+// Like `cite_merges`, but skips those that earlier calls with this trail have cited.
+fn Groups.cite_further_merges(self, edit cited: Cited, edit trail: Trail, start: K, end: K) {
+  proved require @knows(end) and @are_together(start, end) and @partition.is_trail(trail)
+  claim never panics
+  claim @partition.is_trail(trail)
+  claim every number in old cited { cited.has(number) }
+  claim if @has_numbers(old cited) { @has_numbers(cited) }
+  claim every world: World<K, L> {
+    if @hold_in(cited, world) and @all_agree(old trail, start, world) {
+      world.agrees(start, end) and @all_agree(trail, start, world)
+    }
+  }
+
+  fork = @partition.fork(trail, @node(start), @node(end))
+  chain = @partition.chain(fork, @node(end))
+  for at, link in chain {
+    invariant @partition.is_trail(trail)
+    invariant every number in old cited { cited.has(number) }
+    invariant if @has_numbers(old cited) { @has_numbers(cited) }
+    invariant every world: World<K, L> {
+      if @hold_in(cited, world) and @all_agree(old trail, start, world) {
+        world.agrees(start, @keys.key_at(if at == 0 { fork } else { chain[at - 1].end }))
+          and @all_agree(trail, start, world)
+      }
+    }
+
+    cited.add(link.statement)
+    @partition.mark(edit trail, link.end)
   }
 }

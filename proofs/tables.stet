@@ -19,6 +19,13 @@ spec fn Groups.rules_out(self, cited: Cited, statement: Statement<K, L>) -> Bool
   }
 }
 
+// In this world, every key on the trail is the same as this one.
+spec fn Groups.all_agree(self, trail: Trail, key: K, world: World<K, L>) -> Bool {
+  every node in 0..@keys.size {
+    if trail.has(node) { world.agrees(key, @keys.key_at(node)) }
+  }
+}
+
 // The root of a key's group, or none if the key is unknown.
 spec fn Groups.group(self, key: K) -> Size? { @partition.roots.get(try @keys.position(key)) }
 

@@ -134,7 +134,7 @@ fn drawn_tree(edit rng: random.Rng, reach: Int, order: Order) {
   for key in [0, rng.below(size), size - 1] {
     verify_time(what, recording, () => { _ = groups.explain(key, size / 2) })
     verify_time(what, recording, () => { _ = groups.explain(-1, key) })
-    contradictions: List<Said> = [:same(key, -1), :one_of(key, all[1..])]
+    contradictions: List<Said> = [:same(key, -1), :one_of(key, copy all[1..])]
     for refused in contradictions {
       verify_time(what, recording, () => {
         groups.record(refused) catch _ { return }
