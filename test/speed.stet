@@ -5,8 +5,8 @@ import random
 
 type Said = Statement<Int, Int>
 
-// A question that's in order takes up to a few times its baseline. The rest is left for noise.
-const slack = 25
+// A question that's in order takes up to about twice its baseline. The rest is left for noise.
+const slack = 10
 
 fn time_of(work: fn()) -> Duration {
   start = Clock.monotonic()
