@@ -89,6 +89,20 @@ fn expect_justified(said: [Said], statement: Said, because: [Said]) {
   for at in 0..because.size {
     expect conflict(because[..at] + because[at + 1..], statement) is none
   }
+
+  expect_in_reading_order(statement, because)
+}
+
+// Each reason names a key that the reader has come to. They start from the statement's first key,
+// and for labels from its second too.
+fn expect_in_reading_order(statement: Said, because: [Said]) {
+  keys = keys_of(statement)
+  is_about_labels = because.any(reason => reason is :one_of(_, _))
+  var reached = Set.of(if is_about_labels { keys[..] } else { keys[..1] })
+  for reason in because {
+    expect keys_of(reason).any(key => reached.has(key))
+    reached.extend(keys_of(reason))
+  }
 }
 
 fn refusal_of(edit groups: Groups<Int, Int>, statement: Said) -> Refusal<Int, Int>? {
