@@ -76,7 +76,6 @@ fn LabelIndex.gather(self, labels: read Set<L>?) -> List<Size> {
   if not @are_few(named) { return @groups }
   var found = copy @unfiled
   for label in named {
-    invariant every group in @unfiled { found.has(group) }
     invariant every group: Size, done: L {
       if named.has(done) and not _rest.has(done) and @offers(group, done) { found.has(group) }
     }

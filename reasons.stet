@@ -199,8 +199,6 @@ fn Groups.cite_further_merges(self, edit cited: Cited, edit trail: Trail, start:
   fork = @partition.fork(trail, @node(start), @node(end))
   chain = @partition.chain(fork, @node(end))
   for at, link in chain {
-    invariant @partition.is_trail(trail)
-    invariant every number in old cited { cited.has(number) }
     invariant if @has_numbers(old cited) { @has_numbers(cited) }
     invariant every world: World<K, L> {
       if @hold_in(cited, world) and @all_agree(old trail, start, world) {

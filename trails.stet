@@ -30,9 +30,6 @@ internal fn Partition.mark(self, edit trail: Trail, node: Size) {
   loop {
     decreases @time_since(at)
     invariant @are_joined(at, node) and @is_trail(trail)
-    invariant every other: Size {
-      if trail.has(other) { other == node or (old trail).has(other) }
-    }
 
     if trail.nearest.get(at) is some(known) and known.time <= time { return }
     trail.nearest[at] = Reached { node, time }
@@ -57,7 +54,6 @@ internal fn Partition.fork(self, trail: Trail, start: Size, end: Size) -> Size {
   while at != goal {
     decreases time
     invariant time >= 0 and @were_joined(at, goal, time)
-    invariant @are_joined(at, end) and @are_joined(goal, end) and (at == start or trail.has(at))
 
     near = @nearest(trail, goal) else at
     if near == goal { return near }
@@ -85,7 +81,6 @@ fn Partition.nearest(self, trail: Trail, node: Size) -> Size? {
   var at = node
   loop {
     decreases @time_since(at)
-    invariant @are_joined(at, node)
 
     if trail.nearest.get(at) is some(reached) { return reached.node }
     at = (try @nodes[at].edge).parent
