@@ -8,6 +8,13 @@
   shouldn't be asked about them.
 - **Can a separation or a restriction be refused?** The spec only speaks of refusing a merge. Both
   are refused here if they contradict what was said before, since rule 2 would break otherwise.
+- **Should a reason be the shortest one?** The spec only asks for enough, so the first reason
+  stands. If a long chain of merges joined two keys, and I later merge them directly, `explain`
+  still cites the whole chain. The shortest reason would take a search of the whole group.
+- **Should a review be able to carry on from its last question?** `undecided` starts afresh, so each
+  call passes over all the separations so far. A person won't notice, but a program that asks with
+  `limit: 1` about 400 keys that all differ takes over half a minute. Batches avoid most of that. A
+  call that resumes would avoid it all, but would add to the interface.
 
 ## Rules that must always hold
 1. A merge is refused exactly when it would join separated keys or leave a group with no permitted

@@ -66,7 +66,8 @@ be taken back. To undo one, `record` the others in a new collection, and `add` a
 ## Speed
 `merge`, `separate` and `restrict` take amortized logarithmic time, plus a pass over the labels.
 `classify` takes logarithmic time, plus a pass over the smaller set of labels. `explain` takes time
-by the statements that it considers, and not by the size of the groups.
+by the merges that it cites and the restrictions that it reads, and not by the size of the groups.
+It may read restrictions that it doesn't cite. A refused call takes as long as `explain`.
 
 `undecided` starts afresh on each call, and may pass over every key, label and separation again. So
 in a large collection, take the pairs in batches, and `classify` each before you ask, since an
@@ -105,4 +106,5 @@ These are compared with a slow model of the spec, or checked by examples and lar
 - Which reason is given when there are several, and the order of its statements.
 - When one statement makes two keys known, the first counts as the older.
 - How statements and refusals print.
-- The speed. The large inputs would show a step that had become quadratic, but not a small slowdown.
+- The speed, for the shapes of input in [test/](test). They'd show a step that had become quadratic
+  on one of those, but not a small slowdown.
