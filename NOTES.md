@@ -1,33 +1,25 @@
 # Notes
 
 ## Open questions about the spec
-- **May two separated groups take the same label?** The spec doesn't say that they can't, so they
-  may. A label is a kind, such as "person", and not a name. So sharing a label never makes two keys
-  the same, and a separation never takes a label away.
-- **Are two groups that share no label different?** Yes. They can never be merged, so the reviewer
-  shouldn't be asked about them.
-- **Can a separation or a restriction be refused?** The spec only speaks of refusing a merge. Both
-  are refused here if they contradict what was said before, since rule 2 would break otherwise.
-- **Should a reason be the shortest one?** The spec only asks for enough, so the first reason
-  stands. If a long chain of merges joined two keys, and I later merge them directly, `explain`
-  still cites the whole chain. The shortest reason would take a search of the whole group.
-- **Should a review be able to carry on from its last question?** `undecided` starts afresh, so each
-  call passes over all the separations so far. A person won't notice, but a program that asks with
-  `limit: 1` about 400 keys that all differ takes over half a minute. Batches avoid most of that. A
-  call that resumes would avoid it all, but would add to the interface.
+None.
 
 ## Rules that must always hold
 1. A merge is refused exactly when it would join separated keys or leave a group with no permitted
    label.
-2. What I said stays true. Keys that I merged stay together, keys that I separated stay apart
-   through every later merge, and each group has a label left that all of its keys permit.
-3. A refusal changes nothing.
-4. Every answer and every refusal cites only statements that I made, and they're enough to justify
-   it.
+2. What I said stays true until it's taken back or overruled. Keys that I merged stay together, keys
+   that I separated stay apart through every later merge, and each group has a label left that all
+   of its keys permit.
+3. A call that fails changes nothing, and nor does a preview.
+4. Every answer and every refusal cites only statements that I made and that still stand, and
+   they're enough to justify it.
 5. I'm never asked what already follows, and no open question is left out: each pair of groups
    that's undecided is listed once, and no other pair is.
 6. I only see keys that I added, or named in a statement that was accepted. `all` lists each of
    them once, in the group that `members` and `classify` say it's in.
+7. After I take back or overrule, every answer is what a new collection would give if I added the
+   same keys in the same order, and recorded the standing statements in order.
+8. Nothing goes needlessly. Taking back removes only what matches. Overruling removes only
+   unprotected merges, and each would be refused if I said it again.
 
 ## Other rules
 - A key that was never mentioned can be asked about. It's the same as itself, undecided against
@@ -39,3 +31,15 @@
   since the statement is impossible by itself.
 - A restriction is cited as it was given, with its labels in their order and any repeats. The Set
   from `permitted` is in no particular order.
+- If a list to take back has a statement that matches nothing, the failure names it as it's written
+  on the list. Two entries on the list may match the same statement.
+- If several separations stand in the way of a merge that I overrule with, its refusal cites the
+  oldest.
+- A group's pieces are ordered by their own oldest keys, even if one has joined an older group.
+- Taking back removes every standing statement that matches one on my list. Merges match if they
+  name the same two keys in either order, and so do separations. Restrictions match if they have the
+  same key and the same set of labels.
+- Overruling starts from the separations, the restrictions, the protected merges and my statement,
+  and is refused if those contradict each other. It keeps each other merge that fits, oldest first.
+- Either call reports what went and the pieces of each group that fell apart, all oldest first. It
+  takes at most a few times as long as recording the collection afresh.
