@@ -2,7 +2,7 @@
 
 pub module
 
-part reasons, rules, wording, proofs/tables, proofs/worlds
+part corrections, matching, reasons, rules, wording, proofs/tables, proofs/worlds
 
 import ./clash { Choice }
 import ./label_index { LabelIndex }
@@ -30,10 +30,22 @@ pub type Conflict =
   | already_same   // A separation would split a group.
   | no_label_left  // A merge or a restriction would leave a group with no permitted label.
 
+// What taking back or overruling did.
+pub data Report<K: Key + Copy + Owned, L: Key + Copy + Owned> {
+  // The statements that went, as they were made. They come oldest first, with any repeats.
+  removed: List<Statement<K, L>>,
+  // Each group that fell apart, as its pieces. A piece has only the old group's keys. The groups,
+  // the pieces and their keys all come oldest first.
+  splits: List<List<List<K>>>,
+}
+
+// A statement that can't be taken back, since it matches none that stands.
+pub data Unmatched<K: Key + Copy + Owned, L: Key + Copy + Owned> { statement: Statement<K, L> }
+
 // Keys of type K, sorted into groups that take labels of type L. A key that it hasn't been told of
 // counts as being in a group of its own.
 pub type Groups<K: Key + Copy + Owned, L: Key + Copy + Owned> {
-  // Every statement that was accepted, oldest first. The other fields refer to one by its position.
+  // Every statement that stands, oldest first. The other fields refer to one by its position.
   pub readonly statements: List<Statement<K, L>>,
   // A key's position here is its node in the partition.
   keys: Set<K>,
@@ -123,8 +135,8 @@ pub fn Groups.merge(edit self, a: K, b: K) fails Refusal<K, L> {
   fail @refusal(:same(a, b), :no_label_left, @clash_reasons(a, b))
 }
 
-// Says that two keys are different, which keeps their groups apart for good. It's refused if
-// they're the same.
+// Says that two keys are different, which keeps their groups apart through any later merge. It's
+// refused if they're the same.
 pub fn Groups.separate(edit self, a: K, b: K) fails Refusal<K, L> {
   claim never panics
   claim terminates
@@ -204,6 +216,24 @@ pub fn Groups.record(edit self, statement: Statement<K, L>) fails Refusal<K, L> 
     :different(a, b) => @separate(a, b)
     :one_of(key, labels) => @restrict(key, labels)
   }
+}
+
+// Removes every standing statement that matches one of these. It fails at the first that matches
+// none.
+//
+// Merges match if they name the same two keys in either order, and so do separations. Restrictions
+// match if they have the same key and the same labels, whatever their order or repeats.
+pub fn Groups.take_back(edit self, statements: [Statement<K, L>]) -> Report<K, L>
+    fails Unmatched<K, L> {
+  Corrected { groups, report } = @taken_back(statements)
+  self = groups
+  report
+}
+
+// Returns the report that `take_back` would, or fails as it would, without changing anything.
+pub fn Groups.preview_take_back(self, statements: [Statement<K, L>]) -> Report<K, L>
+    fails Unmatched<K, L> {
+  @taken_back(statements).report
 }
 
 // Says what follows about two keys from the statements so far. They're different if their groups

@@ -1,4 +1,4 @@
-// How statements and refusals print.
+// How statements and failures print.
 part of apart
 
 pub Statement<K: Shown, L: Shown> is Shown {
@@ -22,5 +22,11 @@ pub Refusal<K: Shown, L: Shown> is Shown {
     summary = "can't accept that {@statement}, as {problem}"
     if @because.is_empty() { return summary }
     "{summary}: {@because.map(reason => "{reason}").join("; ")}"
+  }
+}
+
+pub Unmatched<K: Shown, L: Shown> is Shown {
+  fn text(self) -> Text {
+    "can't take back that {@statement}, as no such statement stands"
   }
 }
