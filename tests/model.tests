@@ -1,11 +1,14 @@
 // Compares the package with a slow model that works everything out afresh from the statements.
 import random
-import ../apart { Conflict, Groups, Refusal, Statement, Verdict }
+import ../apart { Conflict, Groups, Refusal, Report, Statement, Unmatched, Verdict }
 
 type Said = Statement<Int, Int>
-type Call = add(Int) | record(Said)
+type Call = add(Int) | record(Said) | take_back(List<Pick>)
 
-// The statements that were accepted, and the keys that are known. Both come oldest first.
+// A statement for a list. Any other would seldom match, so most are found by their positions.
+type Pick = standing(Size) | reworded(Size) | given(Said)
+
+// The statements that stand, and the keys that are known. Both come oldest first.
 type Model { said: List<Said> = [], known: List<Int> = [] }
 
 // Restrictions only name labels below this, so it stands for every label that none of them names.
@@ -82,6 +85,44 @@ fn Model.undecided(self) -> List<(Int, Int)> {
   pairs
 }
 
+fn Model.pick(self, picks: [Pick]) -> List<Said> {
+  picks.filter_map(pick => match pick {
+    :given(statement) => some(statement)
+    _ if @said.is_empty() => none
+    :standing(at) => @said[at % @said.size]
+    :reworded(at) => reworded(@said[at % @said.size])
+  })
+}
+
+fn reworded(statement: Said) -> Said {
+  match statement {
+    :same(a, b) => :same(b, a)
+    :different(a, b) => :different(b, a)
+    :one_of(key, labels) => :one_of(key, labels.reversed() + labels.first_items(1))
+  }
+}
+
+fn matches(first: Said, second: Said) -> Bool {
+  match (first, second) {
+    (:same(a, b), :same(x, y)) | (:different(a, b), :different(x, y)) =>
+      Set.of([a, b]) == Set.of([x, y])
+    (:one_of(key, labels), :one_of(other, named)) =>
+      key == other and Set.of(labels) == Set.of(named)
+    else => false
+  }
+}
+
+// The pieces of each group that falls apart if only these statements stand.
+fn Model.splits(self, standing: [Said]) -> List<List<List<Int>>> {
+  var splits = List<List<List<Int>>>()
+  for keys in @all() {
+    pieces = Model { said: standing, known: keys }.all()
+    if pieces.size > 1 { splits.push(pieces) }
+  }
+
+  splits
+}
+
 // Reasons have to be earlier statements, and to be enough by themselves, with none to spare.
 fn expect_justified(said: [Said], statement: Said, because: [Said]) {
   expect because.all(reason => said.has(reason))
@@ -156,11 +197,41 @@ fn record_in_both(edit groups: Groups<Int, Int>, edit model: Model, statement: S
   for key in keys_of(statement) { expect_key_agrees(groups, model, key) }
 }
 
+// Compares the answers that the model leaves open too, such as which reason is given.
+fn expect_same_as_new(groups: Groups<Int, Int>, model: Model) {
+  var fresh = Groups<Int, Int>.new()
+  for key in model.known { fresh.add(key) }
+  for statement in model.said { fresh.record(statement) }
+  expect groups.statements == model.said and groups.all() == model.all()
+  expect groups.undecided() == fresh.undecided()
+  for a in model.known {
+    expect groups.permitted(a)?.keys() == fresh.permitted(a)?.keys()
+    for b in model.known { expect groups.explain(a, b) == fresh.explain(a, b) }
+  }
+}
+
+fn take_back_in_both(edit groups: Groups<Int, Int>, edit model: Model, listed: [Said]) {
+  if listed.first_where(entry => not model.said.any(it => matches(entry, it))) is some(statement) {
+    expect groups.preview_take_back(listed) fails Unmatched { statement }
+    expect groups.take_back(listed) fails Unmatched { statement }
+  } else {
+    removed = model.said.filter(it => listed.any(entry => matches(entry, it)))
+    standing = model.said.filter(it => not listed.any(entry => matches(entry, it)))
+    report = Report { removed, splits: model.splits(standing) }
+    expect groups.preview_take_back(listed) == report
+    expect groups.take_back(listed) == report
+    model.said = standing
+  }
+
+  expect_same_as_new(groups, model)
+}
+
 fn expect_agreement(calls: [Call], key_count: Int) {
   var groups = Groups<Int, Int>.new(), model = Model {}
   for call in calls {
     match call {
       :record(statement) => record_in_both(edit groups, edit model, statement)
+      :take_back(picks) => take_back_in_both(edit groups, edit model, model.pick(picks))
       :add(key) => {
         groups.add(key)
         model.known.push_unique(key)
@@ -186,6 +257,7 @@ type Step =
   | same(SmallKey, SmallKey)
   | different(SmallKey, SmallKey)
   | one_of(SmallKey, List<Label>)
+  | take_back(List<u8>)
 
 fn call_of(step: Step) -> Call {
   match step {
@@ -193,6 +265,7 @@ fn call_of(step: Step) -> Call {
     :same(a, b) => :record(:same(a, b))
     :different(a, b) => :record(:different(a, b))
     :one_of(key, labels) => :record(:one_of(key, labels.map(label => Int(label))))
+    :take_back(positions) => :take_back(positions.map(at => Pick.reworded(at)))
   }
 }
 
@@ -219,4 +292,35 @@ test "longer reviews agree with the model" {
   }
 
   expect_agreement(calls, key_count + 3)
+}
+
+fn drawn_statement(edit rng: random.Rng, key_count: Int) -> Said {
+  a = rng.below(key_count)
+  match rng.below(6) {
+    0 => :different(a, rng.below(key_count))
+    1 => :one_of(a, List.filled_by(rng.below(5), _ => rng.below(4)))
+    else => :same(a, rng.below(key_count))
+  }
+}
+
+fn drawn_picks(edit rng: random.Rng, key_count: Int) -> List<Pick> {
+  List.filled_by(rng.below(5), _ => match rng.below(7) {
+    0 => :given(drawn_statement(edit rng, key_count))
+    1..=3 => :standing(rng.below(1_000))
+    else => :reworded(rng.below(1_000))
+  })
+}
+
+test "reviews with corrections agree with the model" {
+  key_count = each(4, 8, 14)
+  var rng = random.new(each(0..30)), calls = List<Call>()
+  for _ in 0..60 {
+    calls.push(match rng.below(12) {
+      0 => :add(rng.below(key_count))
+      1 => :take_back(drawn_picks(edit rng, key_count))
+      else => :record(drawn_statement(edit rng, key_count))
+    })
+  }
+
+  expect_agreement(calls, key_count)
 }
