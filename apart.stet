@@ -236,6 +236,35 @@ pub fn Groups.preview_take_back(self, statements: [Statement<K, L>]) -> Report<K
   @taken_back(statements).report
 }
 
+// Makes a statement, and takes back the merges that are in its way, other than those that match a
+// protected one. Of the rest it keeps each that fits with all that's kept so far, oldest first.
+//
+// It's refused if it contradicts the separations, restrictions and protected merges by themselves.
+pub fn Groups.overrule(
+  edit self,
+  statement: Statement<K, L>,
+  protected: [Statement<K, L>] = [],
+) -> Report<K, L> fails Refusal<K, L> {
+  if @accepts(statement) {
+    @record(statement)
+    return Report { removed: [], splits: [] }
+  }
+
+  Corrected { groups, report } = @overruled(statement, protected)
+  self = groups
+  report
+}
+
+// Returns the report that `overrule` would, or fails as it would, without changing anything.
+pub fn Groups.preview_overrule(
+  self,
+  statement: Statement<K, L>,
+  protected: [Statement<K, L>] = [],
+) -> Report<K, L> fails Refusal<K, L> {
+  if @accepts(statement) { return Report { removed: [], splits: [] } }
+  @overruled(statement, protected).report
+}
+
 // Says what follows about two keys from the statements so far. They're different if their groups
 // are separated or have no label in common.
 pub fn Groups.classify(self, a: K, b: K) -> Verdict {
@@ -432,6 +461,16 @@ fn Groups.try_join(edit self, a: K, b: K) -> Bool {
   }
 
   true
+}
+
+// Says whether `record` would succeed, without the cost of finding a refusal's reasons.
+fn Groups.accepts(self, statement: Statement<K, L>) -> Bool {
+  match statement {
+    :same(a, b) =>
+      not (@root(a) is some(first) and @root(b) is some(second) and @must_differ(first, second))
+    :different(a, b) => not @are_same(a, b)
+    :one_of(key, labels) => labels.any(label => @permits(key, label))
+  }
 }
 
 // Says whether the groups with these roots can never be merged.

@@ -30,6 +30,33 @@ fn Groups.taken_back(self, listed: [Statement<K, L>]) -> Corrected<K, L> fails U
   @corrected(standing, removed)
 }
 
+fn Groups.overruled(
+  self,
+  statement: Statement<K, L>,
+  protected: [Statement<K, L>],
+) -> Corrected<K, L> fails Refusal<K, L> {
+  patterns = Patterns.of(protected)
+  var trial = @rebuilt(@statements.filter(said => not said.gives_way(patterns)))
+  trial.record(statement)
+
+  var standing = List<Statement<K, L>>(), removed = List<Statement<K, L>>()
+  for said in @statements {
+    if said is :same(a, b) and said.gives_way(patterns) and not trial.try_join(a, b) {
+      removed.push(said)
+    } else {
+      standing.push(said)
+    }
+  }
+
+  // The trial took the statements out of order, so it may give other reasons than it should.
+  standing.push(statement)
+  @corrected(standing, removed)
+}
+
+fn Statement.gives_way(self, protected: Patterns<K, L>) -> Bool {
+  self is :same(_, _) and protected.find(self) is none
+}
+
 fn Groups.corrected(
   self,
   standing: [Statement<K, L>],

@@ -1,5 +1,5 @@
-// Examples of taking statements back. Each call is previewed first, which has to agree with it.
-import ../apart { Groups, Report, Statement, Unmatched }
+// Examples of taking back and overruling. Each call has to agree with its preview.
+import ../apart { Conflict, Groups, Refusal, Report, Statement, Unmatched }
 
 type Book = Groups<Text, Text>
 type Said = Statement<Text, Text>
@@ -20,6 +20,30 @@ fn expect_unmatched(edit groups: Book, statements: [Said], statement: Said) {
   before = copy groups
   expect groups.preview_take_back(statements) fails Unmatched { statement }
   expect groups.take_back(statements) fails Unmatched { statement }
+  expect groups.statements == before.statements and groups.all() == before.all()
+}
+
+fn overrule(edit groups: Book, statement: Said, protected: [Said] = []) -> Report<Text, Text> {
+  preview = groups.preview_overrule(statement, protected)
+  expect groups.overrule(statement, protected) == preview
+  preview
+}
+
+fn expect_refused(
+  edit groups: Book,
+  statement: Said,
+  conflict: Conflict,
+  because: List<Said>,
+  protected: [Said] = [],
+) {
+  before = copy groups
+  expect groups.preview_overrule(statement, protected) fails Refusal {
+    statement,
+    conflict,
+    because,
+  }
+
+  expect groups.overrule(statement, protected) fails Refusal { statement, conflict, because }
   expect groups.statements == before.statements and groups.all() == before.all()
 }
 
@@ -109,4 +133,87 @@ test "groups that fell apart come in order of their oldest keys, and not of thei
 test "a failure to take back prints in plain words" {
   expect "{Unmatched<Int, Text> { statement: :same(1, 2) }}"
     == "can't take back that 1 is the same as 2, as no such statement stands"
+}
+
+fn ring() -> Book {
+  recorded([:same("a", "b"), :same("c", "d"), :same("b", "c"), :same("a", "d"), :same("d", "e")])
+}
+
+test "overruling keeps the oldest merges that fit" {
+  var groups = ring()
+  report = overrule(edit groups, :different("a", "d"))
+  expect report.removed == [:same("b", "c"), :same("a", "d")]
+  expect report.splits == [[["a", "b"], ["c", "d", "e"]]]
+  expect groups.statements
+    == [:same("a", "b"), :same("c", "d"), :same("d", "e"), :different("a", "d")]
+}
+
+test "a protected merge doesn't give way" {
+  var groups = ring()
+  expect_refused(edit groups, :different("a", "d"), :already_same, [:same("a", "d")], protected: [
+    :same("d", "a"),
+  ])
+  report = overrule(edit groups, :different("a", "d"), protected: [:same("c", "b")])
+  expect report.removed == [:same("c", "d"), :same("a", "d")]
+  expect report.splits == [[["a", "b", "c"], ["d", "e"]]]
+}
+
+test "protecting what isn't a standing merge does nothing" {
+  var groups = ring()
+  protected: List<Said> = [:same("a", "c"), :same("b", "q"), :different("b", "c"), :one_of("b", [])]
+  expect overrule(edit groups, :different("a", "d"), protected).removed
+    == [:same("b", "c"), :same("a", "d")]
+  expect groups.all() == [["a", "b"], ["c", "d", "e"]]
+}
+
+test "overruling with a merge can break up both groups" {
+  var groups = recorded([
+    :same("a", "x"),
+    :same("b", "y"),
+    :different("x", "b"),
+    :one_of("a", ["person"]),
+    :one_of("y", ["company"]),
+  ])
+  expect_refused(edit groups, :same("x", "b"), :separated, [:different("x", "b")])
+  report = overrule(edit groups, :same("a", "b"))
+  expect report.removed == [:same("a", "x"), :same("b", "y")]
+  expect report.splits == [[["a"], ["x"]], [["b"], ["y"]]]
+  expect groups.all() == [["a", "b"], ["x"], ["y"]] and groups.undecided() == [("x", "y")]
+}
+
+test "overruling with a restriction removes merges, and never a restriction" {
+  var groups = recorded([:same("a", "b"), :one_of("b", ["person"])])
+  expect_refused(edit groups, :one_of("b", ["company"]), :no_label_left, [:one_of("b", ["person"])])
+  expect_refused(edit groups, :different("q", "q"), :already_same, [])
+  expect_refused(edit groups, :one_of("q", []), :no_label_left, [])
+  expect overrule(edit groups, :one_of("a", ["company"])).removed == [:same("a", "b")]
+  expect groups.classify("a", "b") == :different
+  expect overrule(edit groups, :same("b", "c")) == Report { removed: [], splits: [] }
+  expect groups.all() == [["a"], ["b", "c"]]
+}
+
+test "the kind of conflict comes only from what can't give way" {
+  var groups = recorded([
+    :same("a", "x"),
+    :different("x", "b"),
+    :one_of("a", ["person"]),
+    :one_of("b", ["company"]),
+  ])
+  labels: List<Said> = [:one_of("a", ["person"]), :one_of("b", ["company"])]
+  expect_refused(edit groups, :same("a", "b"), :no_label_left, labels)
+  expect_refused(edit groups, :same("a", "b"), :separated, groups.statements[..2], protected: [
+    :same("a", "x"),
+  ])
+}
+
+test "a piece that joins an older group keeps its place among the pieces" {
+  var groups = recorded([:different("old", "x"), :same("x", "y")])
+  expect overrule(edit groups, :same("y", "old")).splits == [[["x"], ["y"]]]
+  expect groups.all() == [["old", "y"], ["x"]]
+}
+
+test "a merge that overruled others is the newest, so it's the first to give way" {
+  var groups = recorded([:same("a", "b"), :same("c", "d"), :different("c", "b"), :same("d", "e")])
+  expect overrule(edit groups, :same("a", "d")).removed == [:same("c", "d")]
+  expect overrule(edit groups, :different("b", "e")).removed == [:same("a", "d")]
 }
