@@ -3,7 +3,7 @@ import random
 import ../apart { Conflict, Groups, Refusal, Report, Statement, Unmatched, Verdict }
 
 type Said = Statement<Int, Int>
-type Call = add(Int) | record(Said) | take_back(List<Pick>)
+type Call = add(Int) | record(Said) | take_back(List<Pick>) | overrule(Said, List<Pick>)
 
 // A statement for a list. Any other would seldom match, so most are found by their positions.
 type Pick = standing(Size) | reworded(Size) | given(Said)
@@ -226,12 +226,63 @@ fn take_back_in_both(edit groups: Groups<Int, Int>, edit model: Model, listed: [
   expect_same_as_new(groups, model)
 }
 
+fn expect_overruling_refused(
+  edit groups: Groups<Int, Int>,
+  firm: [Said],
+  statement: Said,
+  protected: [Said],
+) {
+  _ = groups.overrule(statement, protected) catch refusal {
+    expect groups.preview_overrule(statement, protected) fails refusal
+    expect refusal.statement == statement and refusal.conflict == conflict(firm, statement)
+    expect_justified(firm, statement, refusal.because)
+    return
+  }
+
+  panic("the statement was accepted")
+}
+
+fn overrule_in_both(
+  edit groups: Groups<Int, Int>,
+  edit model: Model,
+  statement: Said,
+  protected: [Said],
+) {
+  firm =
+    model.said.filter(it => it is not :same(_, _) or protected.any(entry => matches(entry, it)))
+  if conflict(firm, statement) is not none {
+    expect_overruling_refused(edit groups, firm, statement, protected)
+  } else {
+    var kept = firm + [statement], standing = List<Said>(), removed = List<Said>()
+    for said in model.said {
+      if firm.has(said) or conflict(kept, said) is none {
+        kept.push(said)
+        standing.push(said)
+      } else {
+        removed.push(said)
+      }
+    }
+
+    standing.push(statement)
+    report = Report { removed, splits: model.splits(standing) }
+    expect groups.preview_overrule(statement, protected) == report
+    expect groups.overrule(statement, protected) == report
+    for merge in removed { expect groups.record(merge) fails _ }
+    model.said = standing
+    for key in keys_of(statement) { model.known.push_unique(key) }
+  }
+
+  expect_same_as_new(groups, model)
+}
+
 fn expect_agreement(calls: [Call], key_count: Int) {
   var groups = Groups<Int, Int>.new(), model = Model {}
   for call in calls {
     match call {
       :record(statement) => record_in_both(edit groups, edit model, statement)
       :take_back(picks) => take_back_in_both(edit groups, edit model, model.pick(picks))
+      :overrule(statement, picks) =>
+        overrule_in_both(edit groups, edit model, statement, model.pick(picks))
       :add(key) => {
         groups.add(key)
         model.known.push_unique(key)
@@ -258,6 +309,7 @@ type Step =
   | different(SmallKey, SmallKey)
   | one_of(SmallKey, List<Label>)
   | take_back(List<u8>)
+  | overrule(Step, List<u8>)
 
 fn call_of(step: Step) -> Call {
   match step {
@@ -266,6 +318,10 @@ fn call_of(step: Step) -> Call {
     :different(a, b) => :record(:different(a, b))
     :one_of(key, labels) => :record(:one_of(key, labels.map(label => Int(label))))
     :take_back(positions) => :take_back(positions.map(at => Pick.reworded(at)))
+    :overrule(inner, positions) => match call_of(inner) {
+      :record(statement) => :overrule(statement, positions.map(at => Pick.reworded(at)))
+      other => other
+    }
   }
 }
 
@@ -318,6 +374,7 @@ test "reviews with corrections agree with the model" {
     calls.push(match rng.below(12) {
       0 => :add(rng.below(key_count))
       1 => :take_back(drawn_picks(edit rng, key_count))
+      2..=4 => :overrule(drawn_statement(edit rng, key_count), drawn_picks(edit rng, key_count))
       else => :record(drawn_statement(edit rng, key_count))
     })
   }
