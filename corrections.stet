@@ -41,7 +41,7 @@ fn Groups.overruled(
 
   var standing = List<Statement<K, L>>(), removed = List<Statement<K, L>>()
   for said in @statements {
-    if said is :same(a, b) and said.gives_way(patterns) and not trial.try_join(a, b) {
+    if said is :same(a, b) and not trial.admit(a, b) {
       removed.push(said)
     } else {
       standing.push(said)
@@ -51,6 +51,19 @@ fn Groups.overruled(
   // The trial took the statements out of order, so it may give other reasons than it should.
   standing.push(statement)
   @corrected(standing, removed)
+}
+
+// Joins two known keys' groups, or returns false if they're different.
+fn Groups.admit(edit self, a: K, b: K) -> Bool {
+  first = @partition.root(@node(a))
+  second = @partition.root(@node(b))
+  if first == second { return true }
+  if @separations.between(first, second) is not none { return false }
+  if @try_join(a, b) { return true }
+
+  // This saves comparing their labels again for each other merge of these groups.
+  @separate(a, b) catch _ { panic("two groups can be separated") }
+  false
 }
 
 fn Statement.gives_way(self, protected: Patterns<K, L>) -> Bool {

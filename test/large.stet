@@ -65,10 +65,30 @@ fn many_questions() {
   verify("the undecided pairs", groups.undecided().size == 2_000 * 1_999 / 2)
 }
 
+// Two long chains are merged at every step, and then their first keys turn out to differ.
+fn overruled_ladder() {
+  length = 100_000
+  first = List.filled_by(length, at => at + 1)
+  second = List.filled_by(length, at => -1 - at)
+  var groups = Groups<Int, Int>.new()
+  for chain in [first, second] {
+    for at in 1..length { groups.merge(chain[at - 1], chain[at]) }
+  }
+
+  for at in 0..length { groups.merge(first[at], second[at]) }
+  rungs = copy groups.statements.last_items(length)
+  preview = groups.preview_overrule(:different(1, -1))
+  report = groups.overrule(:different(1, -1))
+  verify("the preview", preview == report)
+  verify("what went", report.removed == rungs)
+  verify("the pieces", report.splits == [[first, second]])
+}
+
 fn main() {
   long_chain()
   tournament()
   many_labels()
   many_restrictions()
   many_questions()
+  overruled_ladder()
 }

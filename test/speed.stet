@@ -1,11 +1,12 @@
-// Checks that a question takes about as long as recording the statements and reading the answer.
-// Both are timed in one run, so the speed of the machine doesn't matter.
+// Checks that a question or a correction takes about as long as recording the statements and
+// reading the answer. Both are timed in one run, so the speed of the machine doesn't matter.
 import apart { Groups, Statement }
 import random
 
 type Said = Statement<Int, Int>
 
-// A question that's in order takes up to about twice its baseline. The rest is left for noise.
+// A question that's in order takes up to about twice its baseline, and a correction four times. The
+// rest is left for noise.
 const slack = 10
 
 fn time_of(work: fn()) -> Duration {
@@ -144,6 +145,84 @@ fn drawn_tree(edit rng: random.Rng, reach: Int, order: Order) {
   }
 }
 
+// A correction changes the collection, so each try records a new one.
+fn verify_correction(what: Str, statements: [Said], correct: fn(edit Groups<Int, Int>)) {
+  for _ in 0..3 {
+    var (groups, recording) = recorded(statements)
+    if time_of(() => correct(edit groups)) <= recording * slack { return }
+  }
+
+  panic("{what} took over {slack} times as long as recording")
+}
+
+// Returns how many statements went, or none if it was refused.
+fn overrule(edit groups: Groups<Int, Int>, statement: Said, protected: [Said] = []) -> Int? {
+  report = groups.overrule(statement, protected) catch _ { return none }
+  report.removed.size
+}
+
+fn take_back(edit groups: Groups<Int, Int>, statements: [Said]) -> Int? {
+  report = groups.take_back(statements) catch _ { return none }
+  report.removed.size
+}
+
+// Two long chains are merged at every step, and each of those merges is in the way.
+fn ladder() {
+  length = 50_000
+  var statements: List<Said> = List.filled_by(length, key => :same(key, key + 1))
+  for key in 0..length { statements.push(:same(-1 - key, -2 - key)) }
+  for key in 0..=length { statements.push(:same(key, -1 - key)) }
+  for count in [0, 2 * length] {
+    verify_correction("overruling with {count} protected", statements, (edit groups) => {
+      if overrule(edit groups, :different(0, -1), statements[..count]) != length + 1 {
+        panic("the wrong merges went")
+      }
+    })
+  }
+
+  for count in [1, statements.size] {
+    verify_correction("taking back {count} merges", statements, (edit groups) => {
+      if take_back(edit groups, statements[..count]) != count { panic("the wrong merges went") }
+    })
+  }
+}
+
+// Many restrictions on one key are taken back, and none matches another.
+fn restrictions_on_one_key() {
+  statements: List<Said> = List.filled_by(100_000, label => :one_of(0, [label + 1, 0]))
+  verify_correction("taking back restrictions", statements, (edit groups) => {
+    if take_back(edit groups, statements) != statements.size { panic("the wrong ones went") }
+  })
+}
+
+// Many merges are in the way of a restriction, and it takes a pass over many labels to see that.
+fn repeated_clash() {
+  count = 30_000
+  labels = List.filled_by(count, label => label)
+  var statements: List<Said> = [:one_of(0, labels), :one_of(-1, labels.map(label => -label))]
+  for key in 1..=count { statements.extend([:same(-key, -key - 1), :same(0, -key)]) }
+  verify_correction("overruling merges of clashing groups", statements, (edit groups) => {
+    if overrule(edit groups, :one_of(0, copy labels[1..])) != count {
+      panic("the wrong merges went")
+    }
+  })
+}
+
+// With nothing in its way, overruling reads neither the collection nor the protected merges.
+fn nothing_in_the_way() {
+  var statements = List<Said>()
+  for key in 0..30_000 {
+    statements.extend([:same(key, key + 1), :different(key, -1 - key), :one_of(key, [0, key])])
+  }
+
+  verify_correction("overruling with nothing in the way", statements, (edit groups) => {
+    for statement in statements {
+      _ = groups.preview_overrule(statement, statements) catch _ { panic("it was refused") }
+      if overrule(edit groups, statement, statements) != 0 { panic("a merge went") }
+    }
+  })
+}
+
 fn main() {
   var rng = random.new(1)
   for labels_per_key in [1, 3, 20] {
@@ -162,4 +241,8 @@ fn main() {
   postcodes()
   first_question()
   far_restrictions()
+  ladder()
+  restrictions_on_one_key()
+  repeated_clash()
+  nothing_in_the_way()
 }
