@@ -2,7 +2,7 @@
 
 pub module
 
-part corrections, matching, reasons, rules, wording, proofs/tables, proofs/worlds
+part corrections, matching, reasons, rules, trial, wording, proofs/tables, proofs/worlds
 
 import ./clash { Choice }
 import ./label_index { LabelIndex }

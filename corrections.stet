@@ -30,46 +30,6 @@ fn Groups.taken_back(self, listed: [Statement<K, L>]) -> Corrected<K, L> fails U
   @corrected(standing, removed)
 }
 
-fn Groups.overruled(
-  self,
-  statement: Statement<K, L>,
-  protected: [Statement<K, L>],
-) -> Corrected<K, L> fails Refusal<K, L> {
-  patterns = Patterns.of(protected)
-  var trial = @rebuilt(@statements.filter(said => not said.gives_way(patterns)))
-  trial.record(statement)
-
-  var standing = List<Statement<K, L>>(), removed = List<Statement<K, L>>()
-  for said in @statements {
-    if said is :same(a, b) and not trial.admit(a, b) {
-      removed.push(said)
-    } else {
-      standing.push(said)
-    }
-  }
-
-  // The trial took the statements out of order, so it may give other reasons than it should.
-  standing.push(statement)
-  @corrected(standing, removed)
-}
-
-// Joins two known keys' groups, or returns false if they're different.
-fn Groups.admit(edit self, a: K, b: K) -> Bool {
-  first = @partition.root(@node(a))
-  second = @partition.root(@node(b))
-  if first == second { return true }
-  if @separations.between(first, second) is not none { return false }
-  if @try_join(a, b) { return true }
-
-  // This saves comparing their labels again for each other merge of these groups.
-  @separate(a, b) catch _ { panic("two groups can be separated") }
-  false
-}
-
-fn Statement.gives_way(self, protected: Patterns<K, L>) -> Bool {
-  self is :same(_, _) and protected.find(self) is none
-}
-
 fn Groups.corrected(
   self,
   standing: [Statement<K, L>],

@@ -146,13 +146,18 @@ fn drawn_tree(edit rng: random.Rng, reach: Int, order: Order) {
 }
 
 // A correction changes the collection, so each try records a new one.
-fn verify_correction(what: Str, statements: [Said], correct: fn(edit Groups<Int, Int>)) {
+fn verify_correction(
+  what: Str,
+  statements: [Said],
+  correct: fn(edit Groups<Int, Int>),
+  ratio: Int = slack,
+) {
   for _ in 0..3 {
     var (groups, recording) = recorded(statements)
-    if time_of(() => correct(edit groups)) <= recording * slack { return }
+    if time_of(() => correct(edit groups)) <= recording * ratio { return }
   }
 
-  panic("{what} took over {slack} times as long as recording")
+  panic("{what} took over {ratio} times as long as recording")
 }
 
 // Returns how many statements went, or none if it was refused.
@@ -208,6 +213,33 @@ fn repeated_clash() {
   })
 }
 
+// Two groups are built in rounds, and then separated many times over. That's quick to record, but
+// would take about eight times as long if the separations came first. So there's less slack here.
+fn late_separations(edit rng: random.Rng) {
+  size = 30_000
+  var statements = List<Said>(), width = 1
+  while width < size {
+    for key in width..size by 2 * width {
+      statements.extend([:same(key - 1, key), :same(-key, -1 - key)])
+    }
+
+    width *= 2
+  }
+
+  for _ in 0..5 * size {
+    statements.push(:different(1 + rng.below(size - 1), -1 - rng.below(size)))
+  }
+
+  overruling: List<Said> = [:same(0, -1), :different(0, size - 1)]
+  for statement in overruling {
+    verify_correction("overruling with {statement}", statements, (edit groups) => {
+      if overrule(edit groups, statement) is none or groups.statements.last() != statement {
+        panic("it was refused")
+      }
+    }, ratio: 5)
+  }
+}
+
 // With nothing in its way, overruling reads neither the collection nor the protected merges.
 fn nothing_in_the_way() {
   var statements = List<Said>()
@@ -244,5 +276,6 @@ fn main() {
   ladder()
   restrictions_on_one_key()
   repeated_clash()
+  late_separations(edit rng)
   nothing_in_the_way()
 }

@@ -206,6 +206,12 @@ test "the kind of conflict comes only from what can't give way" {
   ])
 }
 
+test "of several separations in the way of a merge, the oldest is cited" {
+  var groups = recorded([:different("b", "x"), :different("a", "b"), :same("a", "x")])
+  because: List<Said> = [:same("a", "x"), :different("b", "x")]
+  expect_refused(edit groups, :same("a", "b"), :separated, because, protected: [:same("a", "x")])
+}
+
 test "a piece that joins an older group keeps its place among the pieces" {
   var groups = recorded([:different("old", "x"), :same("x", "y")])
   expect overrule(edit groups, :same("y", "old")).splits == [[["x"], ["y"]]]
