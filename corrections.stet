@@ -11,19 +11,23 @@ type Corrected<K: Key + Copy + Owned, L: Key + Copy + Owned> {
 
 fn Groups.taken_back(self, listed: [Statement<K, L>]) -> Corrected<K, L> fails Unmatched<K, L> {
   patterns = Patterns.of(listed)
-  var standing = List<Statement<K, L>>(), removed = List<Statement<K, L>>(), found = Set<Size>()
+  var standing = List<Statement<K, L>>(), removed = List<Statement<K, L>>()
+  var is_found = List.filled(patterns.forms.size, false)
   for statement in @statements {
     if patterns.find(statement) is some(pattern) {
-      found.add(pattern)
+      is_found[pattern] = true
       removed.push(statement)
     } else {
       standing.push(statement)
     }
   }
 
-  for statement in listed {
-    if not (patterns.find(statement) is some(pattern) and found.has(pattern)) {
-      fail Unmatched { statement }
+  // The list is only matched again if something on it is missing.
+  if is_found.has(false) {
+    for statement in listed {
+      if patterns.find(statement) is some(pattern) and not is_found[pattern] {
+        fail Unmatched { statement }
+      }
     }
   }
 
