@@ -2,7 +2,8 @@
 Disjoint sets that also record which keys must differ and which labels each group may take. Tell it
 that two keys are the same, that two are different, or that a key has one of some labels. It says
 whether any pair is the same, different or undecided, and which of your statements make it so. It
-suits a reviewer who is sorting duplicates, and shouldn't be asked what already follows.
+suits a reviewer who is sorting duplicates, and shouldn't be asked what already follows. A slip can
+be taken back, and wrong merges can be overruled.
 
 Add it with `stet add PATH/TO/THIS/FOLDER dedupe/apart`, and then:
 
@@ -24,6 +25,15 @@ fn main() {
     Console.print("Refused:")
     for reason in refusal.because { Console.print("  {reason}") }
   }
+
+  // A. Lee really is the firm, so the merge that's in the way has to go.
+  report = book.overrule(:same("A. Lee", "Lee & Co"))
+  for statement in report.removed { Console.print("Overruled: {statement}") }
+  for pieces in report.splits { Console.print("Unmerge: {pieces}") }
+
+  for statement in book.take_back([:different("Anna Lee", "A. Lee")]).removed {
+    Console.print("Taken back: {statement}")
+  }
 }
 ```
 ```text
@@ -35,9 +45,12 @@ Refused:
   Ann Lee is the same as A. Lee
   Ann Lee is one of [person]
   Lee & Co is one of [company, charity]
+Overruled: Ann Lee is the same as A. Lee
+Unmerge: [["Ann Lee"], ["A. Lee"]]
+Taken back: A. Lee is different from Anna Lee
 ```
 
-[demo/main.stet](demo/main.stet) runs a whole review, one question at a time.
+[demo/main.stet](demo/main.stet) runs a whole review, one question at a time, and then corrects it.
 
 ## Calls
 Keys and labels can be of any type that a Map can have as a key, and that owns its data.
@@ -45,9 +58,12 @@ Keys and labels can be of any type that a Map can have as a key, and that owns i
 | Call | What it does |
 |-|-|
 | `merge(a, b)` | Joins two keys' groups, which keep both sides' separations and only their shared labels. It's refused if they're separated or share no label. |
-| `separate(a, b)` | Keeps two keys' groups apart for good. It's refused if they're one group. |
+| `separate(a, b)` | Keeps two keys' groups apart through any later merge. It's refused if they're one group. |
 | `restrict(key, labels)` | Takes any other labels away from a key's group. It's refused if none would be left. |
 | `record(statement)` | Does one of those three, given `:same(a, b)`, `:different(a, b)` or `:one_of(key, labels)`. |
+| `take_back(statements)` | Removes every standing statement that matches one on the list, and returns a report. |
+| `overrule(statement, protected: merges)` | Records a statement, takes back the merges in its way, and returns a report. The merges to protect are optional. |
+| `preview_take_back(…)`, `preview_overrule(…)` | Return the same report, or fail in the same way, and change nothing. |
 | `add(key)` | Makes a key known, so that it's listed. An accepted statement does this for its keys. |
 | `classify(a, b)` | Returns `:same`, `:different` or `:undecided`. Groups that share no label are different. |
 | `explain(a, b)` | Returns the statements behind that answer. An undecided pair has none. |
@@ -55,13 +71,32 @@ Keys and labels can be of any type that a Map can have as a key, and that owns i
 | `permits(key, label)` | Says whether a key's group may take a label. |
 | `permitted(key)` | Returns the Set of its labels, or none if it may take any. |
 | `members(key)`, `all()` | List the keys of one group, or of every group, oldest first. |
-| `statements` | Holds every accepted statement, in order. |
+| `statements` | Holds every statement that stands, in order. |
 
 A refused call fails with a `Refusal`. That has the `statement`, the kind of `conflict`, and in
 `because` the earlier statements that it contradicts. Statements and refusals print in plain words.
 
-A label is a kind, and not a name, so two different groups may take the same one. A statement can't
-be taken back. To undo one, `record` the others in a new collection, and `add` any other keys again.
+A label is a kind, and not a name, so two different groups may take the same one.
+
+## Corrections
+Merges match if they name the same two keys, in either order, and so do separations. Restrictions
+match if they have the same key and the same labels, whatever their order or repeats.
+
+`take_back` fails with `Unmatched` if anything on its list matches no standing statement, even if it
+follows from others. That has the first such `statement`.
+
+`overrule` starts from your statement, the separations, the restrictions and the merges that match
+a protected one. If those contradict each other, it fails with a `Refusal` that cites only them.
+Otherwise it goes through the other merges, oldest first, and keeps each that fits. So record your
+best merges first. Your statement then stands last, like any other, and if it's a merge, a later
+`overrule` will remove it sooner than the older ones unless you protect it.
+
+In a `Report`, `removed` has the statements that went, as you made them and with any repeats.
+`splits` has each group that fell apart, as a list of pieces, each of which is a list of the old
+group's keys. All of these come oldest first.
+
+Afterwards every key is still known and keeps its age, and every answer is what a new collection
+would give, with the same keys and just the standing statements.
 
 ## Speed
 `merge`, `separate` and `restrict` take amortized logarithmic time, plus a pass over the labels.
@@ -73,6 +108,11 @@ It may read restrictions that it doesn't cite. A refused call takes as long as `
 in a large collection, take the pairs in batches, and `classify` each before you ask, since an
 earlier answer may have settled it. When each group has just a few labels, it doesn't compare those
 that share none, so restricting each record to its postcode, say, keeps a large review quick.
+
+A correction or its preview builds a second collection beside the first. However many statements go,
+that takes a few times as long as recording them all afresh, before or after the correction,
+whichever is slower. So take many statements back in one call. With nothing in its way, `overrule`
+is about as quick as `record`.
 
 ## What's proved
 The proofs are checked with Int keys and labels, and other types run the same generic code.

@@ -1,5 +1,6 @@
-// Sorts the duplicates out of an address book, asking only what doesn't already follow.
-import apart { Groups }
+// Sorts the duplicates out of an address book, asking only what doesn't already follow, and then
+// corrects two of the answers.
+import apart { Groups, Report }
 
 // Stands in for the reviewer, who knows who each entry really is.
 const entries: List<(Text, Text)> = [
@@ -20,6 +21,22 @@ fn review(edit book: Groups<Text, Text>) {
   }
 }
 
+fn print_report(report: Report<Text, Text>) {
+  for statement in report.removed { Console.print("  Gone: {statement}") }
+  for pieces in report.splits {
+    Console.print("  Unmerge: {pieces.map(piece => piece.join(" = ")).join(" | ")}")
+  }
+}
+
+fn correct(edit book: Groups<Text, Text>) {
+  Console.print("\nIt turns out that A. Lee is Anna Lee after all:")
+  print_report(book.overrule(:same("A. Lee", "Anna Lee")))
+
+  Console.print("\nThe two firms were merged by a slip:")
+  print_report(book.take_back([:same("Lee and Company", "Lee & Co")]))
+  for (a, b) in book.undecided() { Console.print("  Open again: {a} | {b}") }
+}
+
 fn main() {
   var book = Groups<Text, Text>.new()
   for (name, _) in entries { book.add(name) }
@@ -35,4 +52,5 @@ fn main() {
   for reason in book.explain("Lee, Ann", "Lee and Company") { Console.print("  {reason}") }
 
   book.merge("A. Lee", "Anna Lee") catch refusal { Console.print("\nRefused: {refusal}") }
+  correct(edit book)
 }
