@@ -2,7 +2,15 @@
 
 pub module
 
-part corrections, matching, reasons, rules, trial, wording, proofs/tables, proofs/worlds
+part corrections
+part matching
+part reasons
+part rules
+part trial
+part wording
+part proofs/forms
+part proofs/tables
+part proofs/worlds
 
 import ./clash { Choice }
 import ./label_index { LabelIndex }

@@ -125,6 +125,22 @@ pub spec fn Statement.keys(self) -> [K] {
   }
 }
 
+// Two statements say the same thing of the same keys.
+pub spec fn Statement.matches(self, other: Statement<K, L>) -> Bool {
+  match (self, other) {
+    (:same(a, b), :same(x, y)) | (:different(a, b), :different(x, y)) =>
+      (a == x and b == y) or (a == y and b == x)
+    (:one_of(key, labels), :one_of(its_key, its_labels)) => key == its_key
+      and every label: L { labels.has(label) == its_labels.has(label) }
+    else => false
+  }
+}
+
+// The statement matches one on the list.
+pub spec fn Statement.is_on(self, list: [Statement<K, L>]) -> Bool {
+  any entry in list { @matches(entry) }
+}
+
 // Whatever has happened since, every accepted statement is still true, and its keys are known.
 pub proof fn statements_stay_true<K: Key + Copy + Owned, L: Key + Copy + Owned>(
   groups: Groups<K, L>,
