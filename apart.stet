@@ -9,6 +9,7 @@ part rules
 part trial
 part wording
 part proofs/forms
+part proofs/rebuilding
 part proofs/tables
 part proofs/worlds
 
@@ -233,6 +234,26 @@ pub fn Groups.record(edit self, statement: Statement<K, L>) fails Refusal<K, L> 
 // match if they have the same key and the same labels, whatever their order or repeats.
 pub fn Groups.take_back(edit self, statements: [Statement<K, L>]) -> Report<K, L>
     fails Unmatched<K, L> {
+  claim never panics
+  claim terminates
+  claim succeeds == every entry in statements { entry.is_on(old @statements) }
+  claim if fails { identical(self, old self) }
+  claim if fails Unmatched(unmatched) { @is_first_unmatched(unmatched.statement, statements) }
+  claim if succeeds {
+    @statements == (old @statements).filter(said => not said.is_on(statements))
+  }
+
+  claim if succeeds {
+    result.removed == (old @statements).filter(said => said.is_on(statements))
+  }
+
+  claim if succeeds { (old self).are_splits(result.splits, self) }
+  claim @has_keys_of(old self)
+
+  // Its preview ends in the same way.
+  claim if succeeds { result == (old self).preview_take_back(statements) }
+  claim if fails Unmatched(unmatched) { @preview_take_back(statements) fails unmatched }
+
   Corrected { groups, report } = @taken_back(statements)
   self = groups
   report
@@ -241,6 +262,9 @@ pub fn Groups.take_back(edit self, statements: [Statement<K, L>]) -> Report<K, L
 // Returns the report that `take_back` would, or fails as it would, without changing anything.
 pub fn Groups.preview_take_back(self, statements: [Statement<K, L>]) -> Report<K, L>
     fails Unmatched<K, L> {
+  claim never panics
+  claim terminates
+
   @taken_back(statements).report
 }
 

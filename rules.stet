@@ -118,6 +118,53 @@ pub spec fn Groups.keeps_ages_of(self, before: Groups<K, L>) -> Bool {
   }
 }
 
+// It knows the same keys, and they have the same ages.
+pub spec fn Groups.has_keys_of(self, other: Groups<K, L>) -> Bool {
+  every key: K { @keys.position(key) == other.keys.position(key) }
+}
+
+// The list has just the groups whose keys aren't all together afterward, each once and as its
+// pieces, oldest first.
+pub spec fn Groups.are_splits(self, splits: [List<List<K>>], after: Groups<K, L>) -> Bool {
+  opaque  // Most proofs don't need this, and it slows them down.
+  (every pieces in splits {
+    pieces.size > 1 and not pieces[0].is_empty() and @are_pieces(pieces, pieces[0][0], after)
+  })
+    and (every a: K, b: K {
+      if @are_together(a, b) and not after.are_together(a, b) {
+        any pieces in splits { @are_together(pieces[0][0], a) }
+      }
+    })
+    and every later in 0..splits.size {
+      every at in 0..later {
+        @is_older(splits[at][0][0], splits[later][0][0])
+          and not @are_together(splits[at][0][0], splits[later][0][0])
+      }
+    }
+}
+
+// The pieces have just the keys of this key's group, sorted by the groups that they're in
+// afterward. Both the pieces and their keys come oldest first, and none comes twice.
+pub spec fn Groups.are_pieces(self, pieces: [List<K>], key: K, after: Groups<K, L>) -> Bool {
+  opaque  // Most proofs don't need this, and it slows them down.
+  (every piece in pieces {
+    not piece.is_empty() and @are_oldest_first(piece) and every other: K {
+      piece.has(other) == (@are_together(key, other) and after.are_together(piece[0], other))
+    }
+  })
+    and (every other: K {
+      if @are_together(key, other) {
+        any piece in pieces { piece.has(other) }
+      }
+    })
+    and every later in 0..pieces.size {
+      every at in 0..later {
+        @is_older(pieces[at][0], pieces[later][0])
+          and not after.are_together(pieces[at][0], pieces[later][0])
+      }
+    }
+}
+
 pub spec fn Statement.keys(self) -> [K] {
   match self {
     :same(a, b) | :different(a, b) => [a, b]
@@ -139,6 +186,17 @@ pub spec fn Statement.matches(self, other: Statement<K, L>) -> Bool {
 // The statement matches one on the list.
 pub spec fn Statement.is_on(self, list: [Statement<K, L>]) -> Bool {
   any entry in list { @matches(entry) }
+}
+
+// This is the first statement on the list that matches none that stands.
+pub spec fn Groups.is_first_unmatched(
+  self,
+  statement: Statement<K, L>,
+  list: [Statement<K, L>],
+) -> Bool {
+  not statement.is_on(@statements) and any at, entry in list {
+    entry == statement and every earlier in 0..at { list[earlier].is_on(@statements) }
+  }
 }
 
 // Whatever has happened since, every accepted statement is still true, and its keys are known.
@@ -165,6 +223,10 @@ pub spec fn World.bears_out(self, statement: Statement<K, L>) -> Bool {
     :different(a, b) => not @agrees(a, b)
     :one_of(key, labels) => @things.get(key) is some(thing) and labels.has(thing.1)
   }
+}
+
+pub spec fn World.bears_out_all(self, statements: [Statement<K, L>]) -> Bool {
+  every statement in statements { @bears_out(statement) }
 }
 
 pub spec fn World.agrees(self, a: K, b: K) -> Bool { @things.get(a) == @things.get(b) }
