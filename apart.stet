@@ -11,6 +11,7 @@ part wording
 part proofs/forms
 part proofs/rebuilding
 part proofs/tables
+part proofs/trials
 part proofs/worlds
 
 import ./clash { Choice }
@@ -277,12 +278,52 @@ pub fn Groups.overrule(
   statement: Statement<K, L>,
   protected: [Statement<K, L>] = [],
 ) -> Report<K, L> fails Refusal<K, L> {
+  claim never panics
+  claim terminates
+  claim succeeds == any world: World<K, L> {
+    world.bears_out(statement) and (old self).firm_ones_hold(protected, world)
+  }
+
+  claim if fails { identical(self, old self) }
+  claim if fails Refusal(refusal) { @is_firm_refusal(refusal, statement, protected) }
+  claim if succeeds {
+    @statements == (old @statements).filter(said => not result.removed.has(said)) + [statement]
+      and result.removed == (old @statements).filter(said => result.removed.has(said))
+  }
+
+  claim if succeeds {
+    every at, said in old @statements {
+      if result.removed.has(said) {
+        (old self).is_in_the_way(at, statement, protected, result.removed)
+      }
+    }
+  }
+
+  // Nothing goes needlessly.
+  claim if succeeds {
+    every said in result.removed {
+      said.gives_way(protected) and @conflict_with(said) is not none
+    }
+  }
+
+  claim if succeeds { (old self).are_splits(result.splits, self) }
+  claim if succeeds { @has_learned(statement.keys(), old self) }
+
+  // Its preview ends in the same way.
+  claim if succeeds { result == (old self).preview_overrule(statement, protected) }
+  claim if fails Refusal(refusal) { @preview_overrule(statement, protected) fails refusal }
+
   if @accepts(statement) {
+    spec before = self
     @record(statement)
+    proof some_of_them_can_stand(self, @statements)
+    proof nothing_fell_apart(before, self)
     return Report { removed: [], splits: [] }
   }
 
   Corrected { groups, report } = @overruled(statement, protected)
+  proof some_of_them_can_stand(groups, groups.statements)
+  proof what_went_would_be_refused(self, groups, statement, protected, report.removed)
   self = groups
   report
 }
@@ -293,6 +334,9 @@ pub fn Groups.preview_overrule(
   statement: Statement<K, L>,
   protected: [Statement<K, L>] = [],
 ) -> Report<K, L> fails Refusal<K, L> {
+  claim never panics
+  claim terminates
+
   if @accepts(statement) { return Report { removed: [], splits: [] } }
   @overruled(statement, protected).report
 }
@@ -497,6 +541,9 @@ fn Groups.try_join(edit self, a: K, b: K) -> Bool {
 
 // Says whether `record` would succeed, without the cost of finding a refusal's reasons.
 fn Groups.accepts(self, statement: Statement<K, L>) -> Bool {
+  claim result == (@conflict_with(statement) is none)
+
+  proof if statement is :same(a, b) { shared_label_is_in_tables(self, a, b) }
   match statement {
     :same(a, b) =>
       not (@root(a) is some(first) and @root(b) is some(second) and @must_differ(first, second))

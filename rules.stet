@@ -199,6 +199,11 @@ pub spec fn Groups.is_first_unmatched(
   }
 }
 
+// The statement is a merge that isn't protected.
+pub spec fn Statement.gives_way(self, protected: [Statement<K, L>]) -> Bool {
+  self is :same(_, _) and not @is_on(protected)
+}
+
 // Whatever has happened since, every accepted statement is still true, and its keys are known.
 pub proof fn statements_stay_true<K: Key + Copy + Owned, L: Key + Copy + Owned>(
   groups: Groups<K, L>,
@@ -260,4 +265,39 @@ pub spec fn Groups.could_be_true(self, statement: Statement<K, L>) -> Bool {
   any world: World<K, L> {
     world.bears_out(statement) and every said in @statements { world.bears_out(said) }
   }
+}
+
+// In this world, every standing statement is true, except perhaps for unprotected merges.
+pub spec fn Groups.firm_ones_hold(self, protected: [Statement<K, L>], world: World<K, L>) -> Bool {
+  every said in @statements { said.gives_way(protected) or world.bears_out(said) }
+}
+
+// The statement at this position can't be true along with the overruling one, those that can't give
+// way, and the older ones that were kept.
+pub spec fn Groups.is_in_the_way(
+  self,
+  at: Int,
+  statement: Statement<K, L>,
+  protected: [Statement<K, L>],
+  removed: [Statement<K, L>],
+) -> Bool {
+  0 <= at < @statements.size and every world: World<K, L> {
+    if world.bears_out(statement) and @firm_ones_hold(protected, world) and every older in 0..at {
+      removed.has(@statements[older]) or world.bears_out(@statements[older])
+    } {
+      not world.bears_out(@statements[at])
+    }
+  }
+}
+
+// The refusal names this statement, and disproves it without any merge that could give way.
+pub spec fn Groups.is_firm_refusal(
+  self,
+  refusal: Refusal<K, L>,
+  statement: Statement<K, L>,
+  protected: [Statement<K, L>],
+) -> Bool {
+  refusal.statement == statement
+    and @disproves(refusal.because, statement)
+    and every reason in refusal.because { not reason.gives_way(protected) }
 }

@@ -78,3 +78,40 @@ spec fn most_passes(time: Int) -> Int {
 proof fn passes_shrink(earlier: Int, later: Int) {
   claim if 0 <= earlier < later { 2 * most_passes(earlier) + 1 < most_passes(later) }
 }
+
+// Whatever each link's ends have in common, all the nodes of a set do.
+pub proof fn sets_follow_links(partition: Partition, marks: [Bool], node: Size) {
+  require partition.agrees_with(marks) and node < partition.roots.size
+  decreases partition.time_since(node)
+  claim marks[node] == marks[partition.roots[node]]
+
+  prove partition.edges_match_joins()
+
+  if partition.nodes[node].edge is some(edge) {
+    prove partition.was_joined_by(node, edge)
+    earlier_sets_follow_links(partition, marks, edge.link.start, edge.link.statement)
+    earlier_sets_follow_links(partition, marks, edge.link.end, edge.link.statement)
+    sets_follow_links(partition, marks, edge.parent)
+  }
+}
+
+proof fn earlier_sets_follow_links(partition: Partition, marks: [Bool], node: Size, time: Int) {
+  require partition.agrees_with(marks) and node < partition.roots.size and time >= 0
+  decreases (time, partition.time_since(node))
+  claim marks.get(partition.root_at(node, time)) == marks[node]
+
+  prove partition.trees_tell_history() and partition.edges_match_joins()
+
+  if partition.nodes[node].edge is some(edge) and edge.link.statement < time {
+    prove partition.was_joined_by(node, edge)
+    earlier_sets_follow_links(partition, marks, edge.link.start, edge.link.statement)
+    earlier_sets_follow_links(partition, marks, edge.link.end, edge.link.statement)
+    earlier_sets_follow_links(partition, marks, edge.parent, time)
+  }
+}
+
+// Each node has a mark, and each link's ends have the same one.
+pub spec fn Partition.agrees_with(self, marks: [Bool]) -> Bool {
+  marks.size == @roots.size
+    and every link in @links { marks.get(link.start) == marks.get(link.end) }
+}
