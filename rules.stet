@@ -204,7 +204,7 @@ pub spec fn Statement.gives_way(self, protected: [Statement<K, L>]) -> Bool {
   self is :same(_, _) and not @is_on(protected)
 }
 
-// Whatever has happened since, every accepted statement is still true, and its keys are known.
+// Whatever has happened since, every standing statement is still true, and its keys are known.
 pub proof fn statements_stay_true<K: Key + Copy + Owned, L: Key + Copy + Owned>(
   groups: Groups<K, L>,
 ) {
@@ -290,7 +290,7 @@ pub spec fn Groups.is_in_the_way(
   }
 }
 
-// The refusal names this statement, and disproves it without any merge that could give way.
+// It's a refusal that a collection could give if it had only the statements that can't give way.
 pub spec fn Groups.is_firm_refusal(
   self,
   refusal: Refusal<K, L>,
@@ -299,5 +299,31 @@ pub spec fn Groups.is_firm_refusal(
 ) -> Bool {
   refusal.statement == statement
     and @disproves(refusal.because, statement)
-    and every reason in refusal.because { not reason.gives_way(protected) }
+    and (every reason in refusal.because { not reason.gives_way(protected) })
+    and every firm: Groups<K, L> {
+      if firm.statements == @statements.filter(said => not said.gives_way(protected)) {
+        firm.is_refusal_of(refusal, statement)
+      }
+    }
+}
+
+// A collection's answers depend only on its standing statements, and not on any that it once had.
+pub proof fn only_standing_statements_count<K: Key + Copy + Owned, L: Key + Copy + Owned>(
+  corrected: Groups<K, L>,
+  fresh: Groups<K, L>,
+) {
+  require corrected.statements == fresh.statements
+  claim corrected.has_groups_of(fresh)
+  claim every key: K, label: L { corrected.may_take(key, label) == fresh.may_take(key, label) }
+  claim every a: K, b: K { corrected.is_undecided(a, b) == fresh.is_undecided(a, b) }
+  claim every statement: Statement<K, L> {
+    corrected.conflict_with(statement) == fresh.conflict_with(statement)
+  }
+
+  joins_nothing_new(corrected, fresh)
+  joins_nothing_new(fresh, corrected)
+  prove corrected.has_groups_of(fresh)
+  prove every key: K, label: L { corrected.may_take(key, label) == fresh.may_take(key, label) }
+  prove every a: K, b: K { corrected.are_separated(a, b) == fresh.are_separated(a, b) }
+  prove every a: K, b: K { corrected.share_a_label(a, b) == fresh.share_a_label(a, b) }
 }

@@ -94,6 +94,7 @@ fn Groups.start_trial(
   proof joins_nothing_new(self, trial)
   proof statements_stay_true(self)
   proof conflicts_name_known_keys(self, statement)
+  proof conflict_is_the_usual_one(self, trial, statement, protected)
   trial.record(statement)
   trial
 }
@@ -106,17 +107,7 @@ fn Groups.firm_part(
   protected: [Statement<K, L>],
 ) -> Groups<K, L> {
   claim never panics
-  claim result.has_keys_of(self)
-  claim every said in result.statements { @statements.has(said) and not said.gives_way(protected) }
-  claim every said in @statements {
-    said is :different(_, _) or said.gives_way(protected) or result.statements.has(said)
-  }
-
-  claim every said in @statements {
-    if said is :different(x, y) and statement is :same(a, b) and result.straddle(x, y, a, b) {
-      result.are_separated(a, b)
-    }
-  }
+  claim result.has_keys_of(self) and @is_firm_part(result, statement, protected)
 
   patterns = Patterns.of(protected)
   var firm = List<Statement<K, L>>()

@@ -208,20 +208,73 @@ spec fn Groups.is_exact(self, world: World<K, L>) -> Bool {
   }
 }
 
+// Keys are only together because of merges.
 proof fn joins_nothing_new<K: Key + Copy + Owned, L: Key + Copy + Owned>(
   groups: Groups<K, L>,
   part: Groups<K, L>,
 ) {
-  require part.has_keys_of(groups) and every said in part.statements { groups.statements.has(said) }
+  require every said in part.statements {
+    if said is :same(_, _) { groups.statements.has(said) }
+  }
+
   claim every x: K, y: K {
     if part.are_together(x, y) { groups.are_together(x, y) }
   } by {
-    answers_hold(part)
-    some_world_is_exact(groups, x)
-    prove every world: World<K, L> {
-      if groups.is_exact(world) { world.bears_out_all(part.statements) }
+    if part.keys.position(x) is some(first) and part.keys.position(y) is some(second) {
+      marks = part.keys.keys().map(key => groups.are_together(x, key))
+      prove every node in 0..part.keys.size {
+        marks[node] == groups.are_together(x, part.keys.key_at(node))
+      }
+
+      statements_stay_true(groups)
+      partition.sets_follow_links(part.partition, marks, first)
+      partition.sets_follow_links(part.partition, marks, second)
     }
   }
+}
+
+// Leaving out the separations that aren't cited doesn't change what's wrong with a statement.
+proof fn conflict_is_the_usual_one<K: Key + Copy + Owned, L: Key + Copy + Owned>(
+  groups: Groups<K, L>,
+  part: Groups<K, L>,
+  statement: Statement<K, L>,
+  protected: [Statement<K, L>],
+) {
+  require groups.is_firm_part(part, statement, protected)
+  claim every firm: Groups<K, L> {
+    if firm.statements == groups.statements.filter(said => not said.gives_way(protected)) {
+      firm.conflict_with(statement) == part.conflict_with(statement)
+    }
+  } by {
+    prove every said in firm.statements {
+      groups.statements.has(said) and not said.gives_way(protected)
+    }
+
+    prove every said in part.statements { firm.statements.has(said) }
+    joins_nothing_new(firm, part)
+    joins_nothing_new(part, firm)
+    prove firm.has_groups_of(part)
+    prove every key: K, label: L { firm.may_take(key, label) == part.may_take(key, label) }
+    prove if statement is :same(a, b) { firm.are_separated(a, b) == part.are_separated(a, b) }
+  }
+}
+
+// The part has just the statements that can't give way, but for separations that change nothing
+// about this statement.
+spec fn Groups.is_firm_part(
+  self,
+  part: Groups<K, L>,
+  statement: Statement<K, L>,
+  protected: [Statement<K, L>],
+) -> Bool {
+  (every said in part.statements { @statements.has(said) and not said.gives_way(protected) })
+    and every said in @statements {
+      if said is :different(x, y) {
+        if statement is :same(a, b) and part.straddle(x, y, a, b) { part.are_separated(a, b) }
+      } else {
+        said.gives_way(protected) or part.statements.has(said)
+      }
+    }
 }
 
 // A statement about an unknown key is only refused if it's impossible by itself.
