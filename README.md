@@ -122,15 +122,16 @@ The proofs are checked with Int keys and labels, and other types run the same ge
   label. A separation is refused exactly when its keys are in one group, and a restriction exactly
   when it would leave no label. `record` follows the same rules.
 - A refusal changes nothing. It names the statement that was refused, and the right `conflict`.
-- A merge joins its two groups and no others, and no other call changes the groups.
-- Every accepted statement stays true. Merged keys stay together, separated keys stay apart, and
-  each group has a label left. Its labels are exactly those that all of its restrictions name.
+- A merge joins its two groups and no others. Otherwise only a correction changes the groups.
+- Every accepted statement stays true until it's taken back or overruled. Merged keys stay together,
+  separated keys stay apart, and each group has a label left. Its labels are exactly those that all
+  of its restrictions name.
 - A new collection knows no keys. `add` or an accepted statement makes its own keys known, and no
-  others. No key is ever forgotten.
+  others. No key is ever forgotten, or changes its age.
 - `classify` says same exactly for keys in one group, and different exactly for those whose merge
   would be refused.
-- An undecided pair is really open. Either answer could be true along with everything that was said.
-- `explain` and each refusal cite only accepted statements, and those are enough: however the keys
+- An undecided pair is really open. Either answer could be true along with all that stands.
+- `explain` and each refusal cite only standing statements, and those are enough: however the keys
   are grouped and labeled, if the cited statements hold, so does the answer or the refusal. For an
   undecided pair, `explain` cites nothing.
 - `undecided` lists only undecided pairs of known keys, and no pair of groups twice. It lists all of
@@ -139,12 +140,24 @@ The proofs are checked with Int keys and labels, and other types run the same ge
   first ones.
 - `members` lists exactly the keys of a key's group. `all` lists each group of known keys once, with
   exactly its keys. Both put the oldest first, and repeat no key.
+- `take_back` removes exactly the statements that match, and keeps the rest in order. It fails
+  exactly when something on its list matches nothing, and names the first such.
+- `overrule` is refused exactly when its statement can't be true along with the separations,
+  restrictions and protected merges. Its `conflict` and its reasons come from those alone.
+- Otherwise it removes only unprotected merges, each of which doesn't fit with those, the statement
+  and the older merges that were kept. Each would be refused if it were said again. The rest stay in
+  order, and the statement stands last.
+- A report has exactly what went, and exactly the groups that fell apart, as their pieces, all
+  oldest first. A preview gives the same report or failure. A correction that fails changes nothing.
+- The groups, their labels, the verdicts and what's refused depend only on the standing statements,
+  so a corrected collection agrees on those with a new one.
 
 ## What's only tested
 These are compared with a slow model of the spec, or checked by examples and large inputs:
 - No cited statement can be left out. A different and shorter reason may still exist.
-- Which reason is given when there are several, and the order of its statements.
+- Which reason is given when there are several, and the order of its statements. After a correction,
+  the reasons and the order of a `permitted` Set are those that a new collection would give.
 - When one statement makes two keys known, the first counts as the older.
-- How statements and refusals print.
+- How statements and failures print.
 - The speed, for the shapes of input in [test/](test). They'd show a step that had become quadratic
   on one of those, but not a small slowdown.

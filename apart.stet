@@ -64,7 +64,7 @@ pub type Groups<K: Key + Copy + Owned, L: Key + Copy + Owned> {
   labels: Labels<L>,
 }
   claim @partition.roots.size == @keys.size and @separations.size() == @keys.size
-  // The tables have everything that was said.
+  // The tables have everything that stands.
   claim every statement in @statements { @has_applied(statement) }
   // They have nothing else.
   claim every first: Size, second: Size {

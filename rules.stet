@@ -236,7 +236,7 @@ pub spec fn World.bears_out_all(self, statements: [Statement<K, L>]) -> Bool {
 
 pub spec fn World.agrees(self, a: K, b: K) -> Bool { @things.get(a) == @things.get(b) }
 
-// The reasons are statements that were accepted, and wherever they're all true, this one is false.
+// The reasons are standing statements, and wherever they're all true, this one is false.
 pub spec fn Groups.disproves(self, reasons: [Statement<K, L>], statement: Statement<K, L>) -> Bool {
   (every reason in reasons { @statements.has(reason) }) and every world: World<K, L> {
     if every reason in reasons { world.bears_out(reason) } { not world.bears_out(statement) }
@@ -260,7 +260,7 @@ pub proof fn either_answer_fits<K: Key + Copy + Owned, L: Key + Copy + Owned>(
   }
 }
 
-// In some world, this statement is true along with every one that was accepted.
+// In some world, this statement is true along with every one that stands.
 pub spec fn Groups.could_be_true(self, statement: Statement<K, L>) -> Bool {
   any world: World<K, L> {
     world.bears_out(statement) and every said in @statements { world.bears_out(said) }
