@@ -26,7 +26,6 @@ fn Groups.taken_back(self, listed: [Statement<K, L>]) -> Corrected<K, L> fails U
   for done, statement in @statements {
     invariant standing == @statements[..done].filter(said => not said.is_on(listed))
     invariant removed == @statements[..done].filter(said => said.is_on(listed))
-    invariant is_found.size == patterns.forms.size
     invariant every at, example in patterns.examples {
       is_found[at] == any earlier in 0..done { @statements[earlier].matches(example) }
     }

@@ -322,8 +322,5 @@ pub proof fn only_standing_statements_count<K: Key + Copy + Owned, L: Key + Copy
 
   joins_nothing_new(corrected, fresh)
   joins_nothing_new(fresh, corrected)
-  prove corrected.has_groups_of(fresh)
-  prove every key: K, label: L { corrected.may_take(key, label) == fresh.may_take(key, label) }
   prove every a: K, b: K { corrected.are_separated(a, b) == fresh.are_separated(a, b) }
-  prove every a: K, b: K { corrected.share_a_label(a, b) == fresh.share_a_label(a, b) }
 }

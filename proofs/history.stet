@@ -85,10 +85,7 @@ pub proof fn sets_follow_links(partition: Partition, marks: [Bool], node: Size) 
   decreases partition.time_since(node)
   claim marks[node] == marks[partition.roots[node]]
 
-  prove partition.edges_match_joins()
-
   if partition.nodes[node].edge is some(edge) {
-    prove partition.was_joined_by(node, edge)
     earlier_sets_follow_links(partition, marks, edge.link.start, edge.link.statement)
     earlier_sets_follow_links(partition, marks, edge.link.end, edge.link.statement)
     sets_follow_links(partition, marks, edge.parent)
@@ -100,10 +97,7 @@ proof fn earlier_sets_follow_links(partition: Partition, marks: [Bool], node: Si
   decreases (time, partition.time_since(node))
   claim marks.get(partition.root_at(node, time)) == marks[node]
 
-  prove partition.trees_tell_history() and partition.edges_match_joins()
-
   if partition.nodes[node].edge is some(edge) and edge.link.statement < time {
-    prove partition.was_joined_by(node, edge)
     earlier_sets_follow_links(partition, marks, edge.link.start, edge.link.statement)
     earlier_sets_follow_links(partition, marks, edge.link.end, edge.link.statement)
     earlier_sets_follow_links(partition, marks, edge.parent, time)

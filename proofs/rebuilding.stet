@@ -24,7 +24,6 @@ proof fn some_of_them_can_stand<K: Key + Copy + Owned, L: Key + Copy + Owned>(
   statements_stay_true(groups)
   if statements.first() is some(statement) {
     key = statement.keys()[0]
-    shared_label_is_in_tables(groups, key, key)
     some_world_merges(groups, key, key, key, key)
   } else {
     prove World<K, L> { things: SpecMap() }.bears_out_all(statements)
@@ -41,10 +40,6 @@ proof fn same_keys_have_same_nodes<K: Key + Copy + Owned, L: Key + Copy + Owned>
 
   prove every node in 0..other.keys.size { groups.keys.position(other.keys.key_at(node)) == node }
   prove every node in 0..groups.keys.size { other.keys.position(groups.keys.key_at(node)) == node }
-  prove other.keys.size == 0
-    or groups.keys.position(other.keys.key_at(other.keys.size - 1)) == other.keys.size - 1
-  prove groups.keys.size == 0
-    or other.keys.position(groups.keys.key_at(groups.keys.size - 1)) == groups.keys.size - 1
 }
 
 // One of the first `count` nodes was under this root, and isn't in its group afterward.

@@ -70,7 +70,7 @@ spec fn Groups.has_sifted(
   protected: [Statement<K, L>],
   removed: [Statement<K, L>],
 ) -> Bool {
-  opaque
+  opaque  // Most proofs don't need this, and it slows them down.
   0 <= count <= @statements.size
     and removed == @statements[..count].filter(said => removed.has(said))
     and (every said in removed { said.gives_way(protected) })
@@ -173,10 +173,6 @@ proof fn group_is_one_thing<K: Key + Copy + Owned, L: Key + Copy + Owned>(
 
   if groups.keys.position(a) is some(first) and groups.keys.position(b) is some(second) {
     marks = groups.keys.keys().map(key => world.agrees(a, key))
-    prove every node in 0..groups.keys.size {
-      marks[node] == world.agrees(a, groups.keys.key_at(node))
-    }
-
     partition.sets_follow_links(groups.partition, marks, first)
     partition.sets_follow_links(groups.partition, marks, second)
   }
@@ -222,11 +218,6 @@ proof fn joins_nothing_new<K: Key + Copy + Owned, L: Key + Copy + Owned>(
   } by {
     if part.keys.position(x) is some(first) and part.keys.position(y) is some(second) {
       marks = part.keys.keys().map(key => groups.are_together(x, key))
-      prove every node in 0..part.keys.size {
-        marks[node] == groups.are_together(x, part.keys.key_at(node))
-      }
-
-      statements_stay_true(groups)
       partition.sets_follow_links(part.partition, marks, first)
       partition.sets_follow_links(part.partition, marks, second)
     }
@@ -253,9 +244,7 @@ proof fn conflict_is_the_usual_one<K: Key + Copy + Owned, L: Key + Copy + Owned>
     prove every said in part.statements { firm.statements.has(said) }
     joins_nothing_new(firm, part)
     joins_nothing_new(part, firm)
-    prove firm.has_groups_of(part)
     prove every key: K, label: L { firm.may_take(key, label) == part.may_take(key, label) }
-    prove if statement is :same(a, b) { firm.are_separated(a, b) == part.are_separated(a, b) }
   }
 }
 
@@ -287,14 +276,7 @@ proof fn conflicts_name_known_keys<K: Key + Copy + Owned, L: Key + Copy + Owned>
     or (statement is :different(a, b) and a == b)
     or (statement is :one_of(_, labels) and labels.is_empty())
 
-  match statement {
-    :same(a, b) => shared_label_is_in_tables(groups, a, b)
-    :different(_, _) => {}
-    :one_of(key, labels) => {
-      shared_label_is_in_tables(groups, key, key)
-      prove labels.is_empty() or not groups.may_take(key, labels[0])
-    }
-  }
+  if statement is :same(a, b) { shared_label_is_in_tables(groups, a, b) }
 }
 
 proof fn what_is_kept_can_stand<K: Key + Copy + Owned, L: Key + Copy + Owned>(
@@ -344,8 +326,6 @@ proof fn what_went_would_be_refused<K: Key + Copy + Owned, L: Key + Copy + Owned
     said.gives_way(protected) and after.conflict_with(said) is not none
   } by {
     prove before.statements.has(said) and said.gives_way(protected)
-    prove every kept in before.statements { removed.has(kept) or after.statements.has(kept) }
-    prove after.statements.has(statement)
     prove every world: World<K, L> {
       if world.bears_out_all(after.statements) { before.firm_ones_hold(protected, world) }
     }
