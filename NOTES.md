@@ -1,7 +1,10 @@
 # Notes
 
 ## Open questions about the spec
-None.
+- **Is a correction's time measured against recording the collection before it, or after?** I took
+  whichever is slower, since a correction has to end as recording what's left would. The two are
+  usually close. But taking back early merges can leave many separations to be carried through later
+  ones. In an input made to do that, the call took 13 times as long as the original recording.
 
 ## Rules that must always hold
 1. A merge is refused exactly when it would join separated keys or leave a group with no permitted

@@ -109,10 +109,10 @@ in a large collection, take the pairs in batches, and `classify` each before you
 earlier answer may have settled it. When each group has just a few labels, it doesn't compare those
 that share none, so restricting each record to its postcode, say, keeps a large review quick.
 
-A correction or its preview builds a second collection beside the first. However many statements go,
-that takes a few times as long as recording them all afresh, before or after the correction,
-whichever is slower. So take many statements back in one call. With nothing in its way, `overrule`
-is about as quick as `record`.
+A correction or its preview builds the collection again, and holds the old one meanwhile. However
+many statements go, that takes up to about five times as long as recording the collection afresh, as
+it is before or after the correction, whichever is slower. So take many statements back in one call.
+With nothing in its way, `overrule` is about as quick as `record`.
 
 ## What's proved
 The proofs are checked with Int keys and labels, and other types run the same generic code.

@@ -5,7 +5,7 @@ import random
 
 type Said = Statement<Int, Int>
 
-// A question that's in order takes up to about twice its baseline, and a correction four times. The
+// A question that's in order takes up to about twice its baseline, and a correction five times. The
 // rest is left for noise.
 const slack = 10
 
