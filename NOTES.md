@@ -1,10 +1,11 @@
 # Notes
 
 ## Open questions about the spec
-- **Is a correction's time measured against recording the collection before it, or after?** I took
-  whichever is slower, since a correction has to end as recording what's left would. The two are
-  usually close. But taking back early merges can leave many separations to be carried through later
-  ones. In an input made to do that, the call took 13 times as long as the original recording.
+- **What should retiring a label do if it would leave a group with no label?** Take
+  a:[person, charity], b:[charity, company] and a=b. Striking charity leaves a:[person], b:[company]
+  and a=b, which can't all stand. The ticket doesn't cover this. I kept rule 2, so the call fails,
+  changes nothing, and cites the statements to settle first. To succeed, it would have to drop a
+  merge, which the ticket forbids, or guess which restriction is wrong.
 
 ## Rules that must always hold
 1. A merge is refused exactly when it would join separated keys or leave a group with no permitted
@@ -14,15 +15,17 @@
    of its keys permit.
 3. A call that fails changes nothing, and nor does a preview.
 4. Every answer and every refusal cites only statements that I made and that still stand, and
-   they're enough to justify it.
+   they're enough to justify it. A restriction that was shortened counts as if I had made it so.
 5. I'm never asked what already follows, and no open question is left out: each pair of groups
    that's undecided is listed once, and no other pair is.
 6. I only see keys that I added, or named in a statement that was accepted. `all` lists each of
    them once, in the group that `members` and `classify` say it's in.
-7. After I take back or overrule, every answer is what a new collection would give if I added the
-   same keys in the same order, and recorded the standing statements in order.
+7. After I take back, overrule or retire a label, every answer is what a new collection would give
+   if I added the same keys in the same order, and recorded the standing statements in order.
 8. Nothing goes needlessly. Taking back removes only what matches. Overruling removes only
    unprotected merges, and each would be refused if I said it again.
+9. Retiring a label leaves no standing restriction that names it. Every merge and separation still
+   stands, and every key is still known, with its age.
 
 ## Other rules
 - A key that was never mentioned can be asked about. It's the same as itself, undecided against
@@ -45,4 +48,11 @@
 - Overruling starts from the separations, the restrictions, the protected merges and my statement,
   and is refused if those contradict each other. It keeps each other merge that fits, oldest first.
 - Either call reports what went and the pieces of each group that fell apart, all oldest first. It
-  takes at most a few times as long as recording the collection afresh.
+  takes at most a few times as long as recording the collection afresh, as it is before or after the
+  correction, whichever is slower.
+- Retiring a label strikes it from each restriction in place, and takes back those that name no
+  other. It lists them as they stood, oldest first, and fails if there are none. It isn't a ban, and
+  it's about as quick as taking back.
+- If retiring a label would leave several groups with no label, the failure is about the one that
+  runs out first, going through the statements in order. It cites them as they stand, with the label
+  still in them, oldest first.
