@@ -5,6 +5,7 @@ pub module
 part corrections
 part matching
 part reasons
+part retiring
 part rules
 part trial
 part wording
@@ -51,6 +52,17 @@ pub data Report<K: Key + Copy + Owned, L: Key + Copy + Owned> {
 
 // A statement that can't be taken back, since it matches none that stands.
 pub data Unmatched<K: Key + Copy + Owned, L: Key + Copy + Owned> { statement: Statement<K, L> }
+
+// A label that can't be retired, since no standing restriction names it.
+pub data UnusedLabel<L: Key + Copy + Owned> { label: L }
+
+// A label that can't be retired, since that would leave a group with no permitted label.
+pub data NeededLabel<K: Key + Copy + Owned, L: Key + Copy + Owned> {
+  label: L,
+  // Restrictions that have no other label in common, and the merges that put them on one group.
+  // They're as they stand, and come oldest first.
+  because: List<Statement<K, L>>,
+}
 
 // Keys of type K, sorted into groups that take labels of type L. A key that it hasn't been told of
 // counts as being in a group of its own.
@@ -339,6 +351,18 @@ pub fn Groups.preview_overrule(
 
   if @accepts(statement) { return Report { removed: [], splits: [] } }
   @overruled(statement, protected).report
+}
+
+// Strikes a label from every standing restriction, and takes back those that name no other. Returns
+// the restrictions that named it, as they stood, oldest first. The label may be named again later.
+//
+// It fails if no restriction names the label, or if a group would be left with no permitted label.
+pub fn Groups.retire(edit self, label: L) -> List<Statement<K, L>>
+    fails UnusedLabel<L> | NeededLabel<K, L> {
+  naming = @statements.filter(said => said is :one_of(_, labels) and labels.has(label))
+  if naming.is_empty() { fail UnusedLabel { label } }
+  self = @retired(label)
+  naming
 }
 
 // Says what follows about two keys from the statements so far. They're different if their groups

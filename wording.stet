@@ -30,3 +30,14 @@ pub Unmatched<K: Shown, L: Shown> is Shown {
     "can't take back that {@statement}, as no such statement stands"
   }
 }
+
+pub UnusedLabel<L: Shown> is Shown {
+  fn text(self) -> Text { "can't retire {@label}, as no standing restriction names it" }
+}
+
+pub NeededLabel<K: Shown, L: Shown> is Shown {
+  fn text(self) -> Text {
+    reasons = @because.map(reason => "{reason}").join("; ")
+    "can't retire {@label}, as it would leave a group with no permitted label: {reasons}"
+  }
+}
