@@ -1,9 +1,17 @@
 // Compares the package with a slow model that works everything out afresh from the statements.
 import random
-import ../apart { Conflict, Groups, Refusal, Report, Statement, Unmatched, Verdict }
+import ../apart {
+  Conflict, Groups, NeededLabel, Refusal, Report, Statement, Unmatched, UnusedLabel, Verdict,
+}
 
 type Said = Statement<Int, Int>
-type Call = add(Int) | record(Said) | take_back(List<Pick>) | overrule(Said, List<Pick>)
+
+type Call =
+  | add(Int)
+  | record(Said)
+  | take_back(List<Pick>)
+  | overrule(Said, List<Pick>)
+  | retire(Int)
 
 // A statement for a list. Any other would seldom match, so most are found by their positions.
 type Pick = standing(Size) | reworded(Size) | given(Said)
@@ -275,6 +283,49 @@ fn overrule_in_both(
   expect_same_as_new(groups, model)
 }
 
+fn struck(said: [Said], label: Int) -> List<Said> {
+  var standing = copy said
+  for edit statement in standing {
+    if edit statement is :one_of(_, labels) { labels.retain(it => it != label) }
+  }
+
+  standing.filter(it => it is not :one_of(_, []))
+}
+
+fn leaves_no_label(said: [Said]) -> Bool {
+  said.any(it => shared_labels(said, group(said, keys_of(it)[0])).is_empty())
+}
+
+// The reasons have to be standing statements in order, and to be enough, with none to spare.
+fn expect_needed(edit groups: Groups<Int, Int>, said: [Said], label: Int) {
+  _ = groups.retire(label) catch NeededLabel(needed) {
+    because = needed.because
+    expect needed.label == label and because == Set.of(said).keys().filter(it => because.has(it))
+    expect leaves_no_label(struck(because, label))
+    for at in 0..because.size {
+      expect not leaves_no_label(struck(because[..at] + because[at + 1..], label))
+    }
+
+    return
+  }
+
+  panic("the label was retired")
+}
+
+fn retire_in_both(edit groups: Groups<Int, Int>, edit model: Model, label: Int) {
+  standing = struck(model.said, label)
+  if standing == model.said {
+    expect groups.retire(label) fails UnusedLabel { label }
+  } else if leaves_no_label(standing) {
+    expect_needed(edit groups, model.said, label)
+  } else {
+    expect groups.retire(label) == model.said.filter(it => not standing.has(it))
+    model.said = standing
+  }
+
+  expect_same_as_new(groups, model)
+}
+
 fn expect_agreement(calls: [Call], key_count: Int) {
   var groups = Groups<Int, Int>.new(), model = Model {}
   for call in calls {
@@ -283,6 +334,7 @@ fn expect_agreement(calls: [Call], key_count: Int) {
       :take_back(picks) => take_back_in_both(edit groups, edit model, model.pick(picks))
       :overrule(statement, picks) =>
         overrule_in_both(edit groups, edit model, statement, model.pick(picks))
+      :retire(label) => retire_in_both(edit groups, edit model, label)
       :add(key) => {
         groups.add(key)
         model.known.push_unique(key)
@@ -310,6 +362,7 @@ type Step =
   | one_of(SmallKey, List<Label>)
   | take_back(List<u8>)
   | overrule(Step, List<u8>)
+  | retire(Label)
 
 fn call_of(step: Step) -> Call {
   match step {
@@ -322,6 +375,7 @@ fn call_of(step: Step) -> Call {
       :record(statement) => :overrule(statement, positions.map(at => Pick.reworded(at)))
       other => other
     }
+    :retire(label) => :retire(label)
   }
 }
 
@@ -375,6 +429,24 @@ test "reviews with corrections agree with the model" {
       0 => :add(rng.below(key_count))
       1 => :take_back(drawn_picks(edit rng, key_count))
       2..=4 => :overrule(drawn_statement(edit rng, key_count), drawn_picks(edit rng, key_count))
+      else => :record(drawn_statement(edit rng, key_count))
+    })
+  }
+
+  expect_agreement(calls, key_count)
+}
+
+// There are many restrictions, so that a group is often down to the label that's being retired.
+test "reviews that retire labels agree with the model" {
+  key_count = each(3, 8, 14)
+  var rng = random.new(each(0..30)), calls = List<Call>()
+  for _ in 0..60 {
+    labels = List.filled_by(1 + rng.below(label_count), _ => rng.below(label_count))
+    calls.push(match rng.below(12) {
+      0 => :take_back(drawn_picks(edit rng, key_count))
+      1 => :overrule(drawn_statement(edit rng, key_count), drawn_picks(edit rng, key_count))
+      2..=3 => :retire(rng.below(label_count))
+      4..=7 => :record(:one_of(rng.below(key_count), labels))
       else => :record(drawn_statement(edit rng, key_count))
     })
   }
