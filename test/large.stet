@@ -84,6 +84,18 @@ fn overruled_ladder() {
   verify("the pieces", report.splits == [[first, second]])
 }
 
+// Every key of one long chain has a restriction that names the retired label.
+fn retired_from_chain() {
+  length = 100_000
+  var groups = Groups<Text, Text>.new()
+  for at in 1..=length { groups.restrict("k{at}", ["person", "charity"]) }
+  restrictions = copy groups.statements
+  for at in 1..length { groups.merge("k{at}", "k{at + 1}") }
+  verify("what was shortened", groups.retire("charity") == restrictions)
+  verify("the group", groups.all().size == 1 and groups.members("k1").size == length)
+  verify("the label", groups.permitted("k1")?.size == 1 and groups.permits("k1", "person"))
+}
+
 fn main() {
   long_chain()
   tournament()
@@ -91,4 +103,5 @@ fn main() {
   many_restrictions()
   many_questions()
   overruled_ladder()
+  retired_from_chain() catch failure { panic("{failure}") }
 }

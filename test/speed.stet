@@ -1,6 +1,6 @@
 // Checks that a question or a correction takes about as long as recording the statements and
 // reading the answer. Both are timed in one run, so the speed of the machine doesn't matter.
-import apart { Groups, Statement }
+import apart { Groups, NeededLabel, Statement }
 import random
 
 type Said = Statement<Int, Int>
@@ -255,6 +255,29 @@ fn nothing_in_the_way() {
   })
 }
 
+// Each key of a long chain may take 0, 1 or a label of its own.
+fn retiring() {
+  length = 50_000
+  var statements: List<Said> = List.filled_by(length + 1, key => :one_of(key, [0, 1, key + 2]))
+  for key in 0..length { statements.push(:same(key, key + 1)) }
+  for label in [0, 2] {
+    verify_correction("retiring {label}", statements, (edit groups) => {
+      _ = groups.retire(label) catch _ { panic("it wasn't retired") }
+    })
+  }
+
+  // Now its ends share only 0, so the failure cites the whole chain.
+  statements.retain(statement => statement is :same(_, _))
+  statements.extend([:one_of(0, [0, 1]), :one_of(length, [0, 2])])
+  verify_correction("failing to retire a label", statements, (edit groups) => {
+    _ = groups.retire(0) catch failure {
+      if failure is NeededLabel(needed) and needed.because.size == statements.size { return }
+    }
+
+    panic("the whole chain wasn't cited")
+  })
+}
+
 fn main() {
   var rng = random.new(1)
   for labels_per_key in [1, 3, 20] {
@@ -278,4 +301,5 @@ fn main() {
   repeated_clash()
   late_separations(edit rng)
   nothing_in_the_way()
+  retiring()
 }
