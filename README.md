@@ -3,7 +3,7 @@ Disjoint sets that also record which keys must differ and which labels each grou
 that two keys are the same, that two are different, or that a key has one of some labels. It says
 whether any pair is the same, different or undecided, and which of your statements make it so. It
 suits a reviewer who is sorting duplicates, and shouldn't be asked what already follows. A slip can
-be taken back, and wrong merges can be overruled.
+be taken back, wrong merges can be overruled, and a label can be retired.
 
 Add it with `stet add PATH/TO/THIS/FOLDER dedupe/apart`, and then:
 
@@ -64,6 +64,7 @@ Keys and labels can be of any type that a Map can have as a key, and that owns i
 | `take_back(statements)` | Removes every standing statement that matches one on the list, and returns a report. |
 | `overrule(statement, protected: merges)` | Records a statement, takes back the merges in its way, and returns a report. The merges to protect are optional. |
 | `preview_take_back(…)`, `preview_overrule(…)` | Return the same report, or fail in the same way, and change nothing. |
+| `retire(label)` | Strikes a label from every standing restriction, and returns those that named it. It fails if none does, or if a group would have no label left. |
 | `add(key)` | Makes a key known, so that it's listed. An accepted statement does this for its keys. |
 | `classify(a, b)` | Returns `:same`, `:different` or `:undecided`. Groups that share no label are different. |
 | `explain(a, b)` | Returns the statements behind that answer. An undecided pair has none. |
@@ -73,8 +74,8 @@ Keys and labels can be of any type that a Map can have as a key, and that owns i
 | `members(key)`, `all()` | List the keys of one group, or of every group, oldest first. |
 | `statements` | Holds every statement that stands, in order. |
 
-A refused call fails with a `Refusal`. That has the `statement`, the kind of `conflict`, and in
-`because` the earlier statements that it contradicts. Statements and refusals print in plain words.
+A refused statement fails with a `Refusal`. That has the `statement`, the kind of `conflict`, and in
+`because` the earlier statements that it contradicts. Statements and failures print in plain words.
 
 A label is a kind, and not a name, so two different groups may take the same one.
 
@@ -98,6 +99,19 @@ group's keys. All of these come oldest first.
 Afterwards every key is still known and keeps its age, and every answer is what a new collection
 would give, with the same keys and just the standing statements.
 
+## Retiring a label
+`retire` strikes a label from every standing restriction. Each keeps its place and its other labels,
+and from then on is listed, cited and matched as if you had made it that way. One that names no other
+label is taken back. The call returns them as they stood before it, oldest first, with any repeats.
+Merges, separations and keys all stay. It isn't a ban, so you can name the label again.
+
+It can fail in two ways, each of which names the `label` and changes nothing:
+- `UnusedLabel`, if no standing restriction names it.
+- `NeededLabel`, if a group would be left with no label. Say that a is a person or a charity, b is a
+  charity or a company, and they're the same. Then they can only be a charity. `because` has those
+  statements as they stand, oldest first. Take one back, and try again. Other statements may need
+  the label too, and the next failure would cite those.
+
 ## Speed
 `merge`, `separate` and `restrict` take amortized logarithmic time, plus a pass over the labels.
 `classify` takes logarithmic time, plus a pass over the smaller set of labels. `explain` takes time
@@ -113,6 +127,9 @@ A correction or its preview builds the collection again, and holds the old one m
 many statements go, that takes up to about five times as long as recording the collection afresh, as
 it is before or after the correction, whichever is slower. So take many statements back in one call.
 With nothing in its way, `overrule` is about as quick as `record`.
+
+`retire` builds the collection again too, and is about as quick as `take_back`. If it fails with
+`NeededLabel`, finding the reasons can take as long again.
 
 ## What's proved
 The proofs are checked with Int keys and labels, and other types run the same generic code.

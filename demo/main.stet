@@ -1,5 +1,5 @@
 // Sorts the duplicates out of an address book, asking only what doesn't already follow, and then
-// corrects two of the answers.
+// corrects two of the answers and retires a label.
 import apart { Groups, Report }
 
 // Stands in for the reviewer, who knows who each entry really is.
@@ -53,4 +53,7 @@ fn main() {
 
   book.merge("A. Lee", "Anna Lee") catch refusal { Console.print("\nRefused: {refusal}") }
   correct(edit book)
+
+  Console.print("\nCharity is no longer a category:")
+  for restriction in book.retire("charity") { Console.print("  Struck from: {restriction}") }
 }

@@ -25,3 +25,7 @@ test "a correction says what went and what to unmerge" {
   expect printed.contains("  Unmerge: Lee & Co | Lee and Company\n")
   expect printed.contains("  Open again: Lee & Co | Lee and Company\n")
 }
+
+test "retiring a label says which restrictions named it" {
+  expect run_demo().ends_with("category:\n  Struck from: Lee & Co is one of [company, charity]\n")
+}
