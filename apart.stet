@@ -11,6 +11,7 @@ part trial
 part wording
 part proofs/forms
 part proofs/rebuilding
+part proofs/striking
 part proofs/tables
 part proofs/trials
 part proofs/worlds
@@ -359,9 +360,35 @@ pub fn Groups.preview_overrule(
 // It fails if no restriction names the label, or if a group would be left with no permitted label.
 pub fn Groups.retire(edit self, label: L) -> List<Statement<K, L>>
     fails UnusedLabel<L> | NeededLabel<K, L> {
+  claim never panics
+  claim terminates
+  claim (fails UnusedLabel(_)) == every said in old @statements { not said.names(label) }
+  claim (fails NeededLabel(_)) == not can_do_without(old @statements, label)
+  claim if fails { identical(self, old self) }
+  claim if fails UnusedLabel(unused) { unused.label == label }
+  claim if fails NeededLabel(needed) { @shows_need(needed, label) }
+  claim if succeeds {
+    @statements == (old @statements).filter_map(said => said.struck(label))
+  }
+
+  claim if succeeds {
+    result == (old @statements).filter(said => said.names(label))
+  }
+
+  claim if succeeds {
+    every said in @statements { not said.names(label) }
+  }
+
+  claim @has_keys_of(old self)
+
   naming = @statements.filter(said => said is :one_of(_, labels) and labels.has(label))
-  if naming.is_empty() { fail UnusedLabel { label } }
+  if naming.is_empty() {
+    proof what_stands_can_do_without(self, @statements, label)
+    fail UnusedLabel { label }
+  }
+
   self = @retired(label)
+  proof what_stands_can_do_without(self, old @statements, label)
   naming
 }
 

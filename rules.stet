@@ -307,6 +307,38 @@ pub spec fn Groups.is_firm_refusal(
     }
 }
 
+pub spec fn Statement.names(self, label: L) -> Bool {
+  self is :one_of(_, labels) and labels.has(label)
+}
+
+// What's left of a statement once a label is struck from it, or none if it's taken back.
+pub spec fn Statement.struck(self, label: L) -> Statement<K, L>? {
+  match self {
+    :one_of(_, labels) if every named in labels { named == label } => none
+    :one_of(key, labels) => :one_of(key, labels.filter(named => named != label))
+    else => self
+  }
+}
+
+// In some world, all that's left of these statements without the label is true.
+pub spec fn can_do_without<K: Key + Copy + Owned, L: Key + Copy + Owned>(
+  statements: [Statement<K, L>],
+  label: L,
+) -> Bool {
+  any world: World<K, L> {
+    every said in statements {
+      if said.struck(label) is some(left) { world.bears_out(left) }
+    }
+  }
+}
+
+// The failure names this label, and cites standing statements that can't do without it.
+pub spec fn Groups.shows_need(self, needed: NeededLabel<K, L>, label: L) -> Bool {
+  needed.label == label
+    and (every reason in needed.because { @statements.has(reason) })
+    and not can_do_without(needed.because, label)
+}
+
 // A collection's answers depend only on its standing statements, and not on any that it once had.
 pub proof fn only_standing_statements_count<K: Key + Copy + Owned, L: Key + Copy + Owned>(
   corrected: Groups<K, L>,
