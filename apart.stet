@@ -379,7 +379,17 @@ pub fn Groups.retire(edit self, label: L) -> List<Statement<K, L>>
     every said in @statements { not said.names(label) }
   }
 
-  claim @has_keys_of(old self)
+  // No key, merge or separation is lost, and no group loses any other label.
+  claim @has_keys_of(old self) and @has_groups_of(old self)
+  claim every said in old @statements { said.names(label) or @statements.has(said) }
+  claim every key: K, other: L {
+    if other != label and (old self).may_take(key, other) { @may_take(key, other) }
+  }
+
+  // A group that could take another label is never in the way.
+  claim if fails NeededLabel(_) {
+    any key: K { @may_only_take(key, label) }
+  }
 
   naming = @statements.filter(said => said is :one_of(_, labels) and labels.has(label))
   if naming.is_empty() {
@@ -389,6 +399,8 @@ pub fn Groups.retire(edit self, label: L) -> List<Statement<K, L>>
 
   self = @retired(label)
   proof what_stands_can_do_without(self, old @statements, label)
+  proof nothing_else_is_lost(old self, self, label)
+  proof other_labels_stay(old self, self, label)
   naming
 }
 

@@ -7,6 +7,10 @@ part of apart
 fn Groups.retired(self, label: L) -> Groups<K, L> fails NeededLabel<K, L> {
   claim never panics
   claim if fails NeededLabel(needed) { @shows_need(needed, label) }
+  claim if fails {
+    any key: K { @may_only_take(key, label) }
+  }
+
   claim if succeeds {
     result.statements == @statements.filter_map(said => said.struck(label))
       and result.has_keys_of(self)
@@ -20,6 +24,7 @@ fn Groups.retired(self, label: L) -> Groups<K, L> fails NeededLabel<K, L> {
 
     statement = said.without(label) else continue
     groups.record(statement) catch refusal {
+      proof conflict_is_over_a_last_label(self, groups, statement, label)
       fail NeededLabel { label, because: @originals(refusal.because + [statement], label) }
     }
   }

@@ -32,6 +32,10 @@ pub spec fn Groups.may_take(self, key: K, label: L) -> Bool {
   }
 }
 
+pub spec fn Groups.may_only_take(self, key: K, label: L) -> Bool {
+  every other: L { @may_take(key, other) == (other == label) }
+}
+
 pub spec fn Groups.share_a_label(self, a: K, b: K) -> Bool {
   any label: L { @may_take(a, label) and @may_take(b, label) }
 }
