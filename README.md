@@ -101,9 +101,9 @@ would give, with the same keys and just the standing statements.
 
 ## Retiring a label
 `retire` strikes a label from every standing restriction. Each keeps its place and its other labels,
-and from then on is listed, cited and matched as if you had made it that way. One that names no other
-label is taken back. The call returns them as they stood before it, oldest first, with any repeats.
-Merges, separations and keys all stay. It isn't a ban, so you can name the label again.
+and from then on is listed, cited and matched as if you had made it that way. One that names no
+other label is taken back. The call returns them as they stood before it, oldest first, with any
+repeats. Merges, separations and keys all stay. It isn't a ban, so you can name the label again.
 
 It can fail in two ways, each of which names the `label` and changes nothing:
 - `UnusedLabel`, if no standing restriction names it.
@@ -166,14 +166,22 @@ The proofs are checked with Int keys and labels, and other types run the same ge
   order, and the statement stands last.
 - A report has exactly what went, and exactly the groups that fell apart, as their pieces, all
   oldest first. A preview gives the same report or failure. A correction that fails changes nothing.
+- `retire` strikes the label from each restriction in place, takes back those that name no other,
+  and returns exactly those that named it, as they stood and in order. Then none names it. Every
+  other statement stays, the groups are unchanged, and no group loses any other label.
+- It fails with `UnusedLabel` exactly when no restriction names the label, and with `NeededLabel`
+  exactly when what's left couldn't all be true. That only happens if some group may take no other
+  label. It cites only standing statements, which couldn't all be true with the label struck. Either
+  failure names the label and changes nothing.
 - The groups, their labels, the verdicts and what's refused depend only on the standing statements,
-  so a corrected collection agrees on those with a new one.
+  so after a correction or `retire`, a collection agrees on those with a new one.
 
 ## What's only tested
 These are compared with a slow model of the spec, or checked by examples and large inputs:
 - No cited statement can be left out. A different and shorter reason may still exist.
-- Which reason is given when there are several, and the order of its statements. After a correction,
-  the reasons and the order of a `permitted` Set are those that a new collection would give.
+- Which reason is given when there are several, and the order of its statements. After a correction
+  or `retire`, the reasons and the order of a `permitted` Set are those that a new collection would
+  give.
 - When one statement makes two keys known, the first counts as the older.
 - How statements and failures print.
 - The speed, for the shapes of input in [test/](test). They'd show a step that had become quadratic
