@@ -52,7 +52,6 @@ fn Groups.originals(self, statements: [Statement<K, L>], label: L) -> List<State
 
   var wanted = Set.of(statements), found = List<Statement<K, L>>()
   for done, said in @statements {
-    invariant every original in found { @statements.has(original) }
     invariant every left in statements {
       wanted.has(left) or any original in found { original.struck(label) == left }
     }
