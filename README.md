@@ -133,48 +133,62 @@ With nothing in its way, `overrule` is about as quick as `record`.
 
 ## What's proved
 The proofs are checked with Int keys and labels, and other types run the same generic code.
-[rules.stet](rules.stet) defines their terms.
-- Every call in the table ends, and doesn't panic, as long as there's memory for it.
+[rules.stet](rules.stet) defines their terms. Below, a statement *stands* from when it's accepted
+until it's removed, and a *correction* is a call of `take_back` or `overrule`.
+
+Every call in the table ends, and doesn't panic, as long as there's memory for it.
+
+### Making statements
 - A merge is refused exactly when it would join separated keys or leave a group with no permitted
   label. A separation is refused exactly when its keys are in one group, and a restriction exactly
   when it would leave no label. `record` follows the same rules.
 - A refusal changes nothing. It names the statement that was refused, and the right `conflict`.
 - A merge joins its two groups and no others. Otherwise only a correction changes the groups.
-- Every accepted statement stays true until it's taken back or overruled. Merged keys stay together,
-  separated keys stay apart, and each group has a label left. Its labels are exactly those that all
-  of its restrictions name.
+- Every statement stays true for as long as it stands. Merged keys stay together, separated keys
+  stay apart, and each group has a label left. A group's labels are exactly those that all of its
+  restrictions name.
 - A new collection knows no keys. `add` or an accepted statement makes its own keys known, and no
   others. No key is ever forgotten, or changes its age.
+
+### Asking questions
 - `classify` says same exactly for keys in one group, and different exactly for those whose merge
   would be refused.
 - An undecided pair is really open. Either answer could be true along with all that stands.
 - `explain` and each refusal cite only standing statements, and those are enough: however the keys
   are grouped and labeled, if the cited statements hold, so does the answer or the refusal. For an
   undecided pair, `explain` cites nothing.
-- `undecided` lists only undecided pairs of known keys, and no pair of groups twice. It lists all of
-  them, unless it has reached its limit, which it never passes. It names each group by its oldest
-  key, and orders the pairs by their newer key and then their older. With a limit, it returns the
-  first ones.
+- `undecided` lists each undecided pair of known groups once, and no other pair. It names each group
+  by its oldest key, and orders the pairs by their newer key and then their older. With a limit of
+  n, it returns just the first n.
 - `members` lists exactly the keys of a key's group. `all` lists each group of known keys once, with
   exactly its keys. Both put the oldest first, and repeat no key.
+
+### Correcting
 - `take_back` removes exactly the statements that match, and keeps the rest in order. It fails
   exactly when something on its list matches nothing, and names the first such.
 - `overrule` is refused exactly when its statement can't be true along with the separations,
   restrictions and protected merges. Its `conflict` and its reasons come from those alone.
-- Otherwise it removes only unprotected merges, each of which doesn't fit with those, the statement
-  and the older merges that were kept. Each would be refused if it were said again. The rest stay in
-  order, and the statement stands last.
+- `overrule` removes only unprotected merges. One goes only if it can't be true along with the new
+  statement, the separations, the restrictions, the protected merges and the older merges that were
+  kept. It would be refused if it were said again. The rest stay in order, and the new statement
+  stands last.
 - A report has exactly what went, and exactly the groups that fell apart, as their pieces, all
   oldest first. A preview gives the same report or failure. A correction that fails changes nothing.
+
+### Retiring
 - `retire` strikes the label from each restriction in place, takes back those that name no other,
   and returns exactly those that named it, as they stood and in order. Then none names it. Every
-  other statement stays, the groups are unchanged, and no group loses any other label.
-- It fails with `UnusedLabel` exactly when no restriction names the label, and with `NeededLabel`
-  exactly when what's left couldn't all be true. That only happens if some group may take no other
-  label. It cites only standing statements, which couldn't all be true with the label struck. Either
-  failure names the label and changes nothing.
-- The groups, their labels, the verdicts and what's refused depend only on the standing statements,
-  so after a correction or `retire`, a collection agrees on those with a new one.
+  other statement stays, the groups are unchanged, and no group loses any other label. A group may
+  gain labels, if one of its restrictions is taken back.
+- It fails with `UnusedLabel` exactly when no standing restriction names the label.
+- It fails with `NeededLabel` exactly when the statements that it would leave couldn't all be true.
+  That only happens if some group may take no other label. The failure cites only standing
+  statements, and those alone are enough to cause it.
+- Either failure names the label and changes nothing.
+
+### After correcting or retiring
+The groups, their labels, the answers of `classify` and what's refused are the same as in a new
+collection with the same keys and standing statements.
 
 ## What's only tested
 These are compared with a slow model of the spec, or checked by examples and large inputs:
