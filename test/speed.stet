@@ -36,6 +36,23 @@ fn recorded(statements: [Said]) -> (Groups<Int, Int>, Duration) {
   (groups, time)
 }
 
+// Checks that a collection lists these pairs, or the first half of them, in about the time that it
+// took to record and that it takes to classify them.
+fn verify_listing(what: Str, groups: Groups<Int, Int>, recording: Duration, pairs: [(Int, Int)]) {
+  reading = time_of(() => {
+    if pairs.any(((a, b)) => groups.classify(a, b) != :undecided) { panic("a pair is wrong") }
+  })
+
+  half = pairs[..pairs.size / 2]
+  verify_time(what, recording + reading, () => {
+    if groups.undecided() != pairs { panic("{what} gave the wrong pairs") }
+  })
+
+  verify_time(what, recording + reading, () => {
+    if groups.undecided(limit: half.size) != half { panic("{what} gave the wrong batch") }
+  })
+}
+
 // Each record is restricted to its postcode, which only three others have.
 fn postcodes() {
   var groups = Groups<Int, Int>.new()
@@ -81,14 +98,61 @@ fn drawn_labels(edit rng: random.Rng, key_count: Int, labels_per_key: Int, pool:
   }
 
   (groups, recording) = recorded(statements)
-  pairs = groups.undecided()
-  reading = time_of(() => {
-    if pairs.any(((a, b)) => groups.classify(a, b) != :undecided) { panic("a pair is wrong") }
-  })
-
   what = "listing pairs of {key_count} keys with {labels_per_key} labels each, out of {pool}"
-  verify_time(what, recording + reading, () => { _ = groups.undecided() })
-  verify_time(what, recording + reading, () => { _ = groups.undecided(limit: pairs.size / 2) })
+  verify_listing(what, groups, recording, groups.undecided())
+}
+
+fn span(first: Int, count: Int) -> List<Int> { List.filled_by(count, at => first + at) }
+
+// Lists the pairs of keys that pass a test, in the order in which `undecided` should.
+fn pairs_where(key_count: Int, is_open: fn(Int, Int) -> Bool) -> List<(Int, Int)> {
+  var pairs = List<(Int, Int)>()
+  for newer in 0..key_count {
+    for older in 0..newer {
+      if is_open(older, newer) { pairs.push((older, newer)) }
+    }
+  }
+
+  pairs
+}
+
+// Each record is restricted to its district's postcodes, which no other district has.
+fn districts(postcode_count: Int) {
+  var statements: List<Said> =
+    List.filled_by(10_000, key => :one_of(key, span(key % 100 * postcode_count, postcode_count)))
+  pairs = pairs_where(10_000, (older, newer) => older % 100 == newer % 100)
+  (groups, recording) = recorded(statements)
+  verify_listing("listing districts of {postcode_count} postcodes", groups, recording, pairs)
+
+  for (a, b) in pairs[..pairs.size - 99] { statements.push(:different(a, b)) }
+  (reviewed, reviewing) = recorded(statements)
+  verify_time("asking for a late batch", reviewing, () => {
+    if reviewed.undecided(limit: 1_000) != pairs.last_items(99) { panic("the batch is wrong") }
+  })
+}
+
+// Each record is restricted to a year of days, which starts four days after the last one's.
+fn sliding_years() {
+  (groups, recording) = recorded(List.filled_by(10_000, key => :one_of(key, span(4 * key, 365))))
+  pairs = pairs_where(10_000, (older, newer) => newer - older <= 91)
+  verify_listing("listing years that overlap", groups, recording, pairs)
+}
+
+fn no_label_shared() {
+  (groups, recording) =
+    recorded(List.filled_by(2_000, key => :one_of(key, span(1_000 * key, 1_000))))
+  verify_listing("listing keys that share no label", groups, recording, [])
+}
+
+fn every_label_shared() {
+  (groups, recording) = recorded(List.filled_by(2_000, key => :one_of(key, span(0, 1_000))))
+  pairs = pairs_where(2_000, (_, _) => true)
+  verify_listing("listing keys that share every label", groups, recording, pairs)
+  verify_time("asking for the first of many pairs", recording, () => {
+    for _ in 0..1_000 {
+      if groups.undecided(limit: 1) != [(0, 1)] { panic("the first pair is wrong") }
+    }
+  })
 }
 
 // Each of many restrictions takes away one label, and they're all at the far end of a long chain.
@@ -294,6 +358,10 @@ fn main() {
   }
 
   postcodes()
+  for postcode_count in [101, 365] { districts(postcode_count) }
+  sliding_years()
+  no_label_shared()
+  every_label_shared()
   first_question()
   far_restrictions()
   ladder()
