@@ -155,6 +155,61 @@ fn every_label_shared() {
   })
 }
 
+// How the keys' labels overlap.
+type Layout =
+  | districts  // Keys in one place have the same labels, and others share none.
+  | windows    // Keys share fewer labels the further apart they are.
+  | scattered  // Keys in one place share some of their labels.
+  | needle     // Keys in one place share just one label, which may be anywhere on their lists.
+  | uneven     // Like districts, but half the keys have only one label.
+  | outliers   // Like districts, but a few keys share nothing.
+
+// Listing is as quick whatever the number of labels, and however they overlap. Each key is in one
+// of some places, so the more places there are, the fewer pairs are open.
+fn drawn_layout(edit rng: random.Rng, layout: Layout, label_count: Int, place_count: Int) {
+  var statements = List<Said>()
+  for key in 0..1_500 {
+    local = span(rng.below(place_count) * label_count, label_count)
+    own = span((place_count + key) * label_count, label_count)
+    var labels = match layout {
+      :districts => local
+      :windows => span(rng.below(place_count * label_count), label_count)
+      :scattered => local.map(_ => local[rng.below(label_count)])
+      :needle => [local[0]] + own[1..]
+      :uneven => if rng.below(2) == 0 { copy own[..1] } else { local }
+      :outliers => if rng.below(100) == 0 { own } else { local }
+    }
+
+    rng.shuffle(edit labels)
+    statements.push(:one_of(key, labels))
+  }
+
+  (groups, recording) = recorded(statements)
+  pairs = groups.undecided()
+
+  // `classify` may pass over the labels for each pair, so it would be too kind a baseline.
+  (unlabeled, _) = recorded(List.filled_by(statements.size, key => :same(key, key)))
+  reading = time_of(() => {
+    if pairs.any(((a, b)) => unlabeled.classify(a, b) != :undecided) { panic("a pair is wrong") }
+  })
+
+  what = "listing {layout} of {label_count} labels in {place_count} places"
+  verify_time(what, recording + reading, () => { _ = groups.undecided() })
+}
+
+// If groups plainly share a label, asking one question at a time doesn't pass over their others.
+fn one_at_a_time() {
+  review = time_of(() => separate_all(1))
+  verify_time("asking one question at a time", review, () => separate_all(2_000))
+}
+
+fn separate_all(label_count: Int) {
+  var (groups, _) = recorded(List.filled_by(80, key => :one_of(key, span(0, label_count))))
+  while groups.undecided(limit: 1) is [(a, b)] {
+    groups.separate(a, b) catch _ { panic("it was refused") }
+  }
+}
+
 // Each of many restrictions takes away one label, and they're all at the far end of a long chain.
 fn far_restrictions() {
   length = 100_000
@@ -353,6 +408,14 @@ fn main() {
 
   // Here most pairs are open, and many share more than one label.
   for pool in [2, 200, 10_000] { drawn_labels(edit rng, 600, 200, pool) }
+  for layout in Layout.all {
+    for place_count in [1, 5, 200] {
+      for least in [1, 50, 500] {
+        drawn_layout(edit rng, layout, least + rng.below(least + 10), place_count)
+      }
+    }
+  }
+
   for reach in [1, 3, 1_000] {
     for order in Order.all { drawn_tree(edit rng, reach, order) }
   }
@@ -363,6 +426,7 @@ fn main() {
   no_label_shared()
   every_label_shared()
   first_question()
+  one_at_a_time()
   far_restrictions()
   ladder()
   restrictions_on_one_key()

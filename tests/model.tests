@@ -453,3 +453,30 @@ test "reviews that retire labels agree with the model" {
 
   expect_agreement(calls, key_count)
 }
+
+// The model is too slow for hundreds of groups, so these are compared with `classify`.
+test "in a large review, the pairs that are listed are those that are undecided" {
+  most_labels = each(1, 4, 30)
+  pool = each(5, 60, 2_000)
+  var rng = random.new(each(0..2)), groups = Groups<Int, Int>.new()
+  for key in 0..200 {
+    labels = List.filled_by(1 + rng.below(most_labels), _ => rng.below(pool))
+    if rng.below(20) == 0 { groups.add(key) } else { groups.restrict(key, labels) }
+    other = rng.below(key + 1)
+    _ = refusal_of(
+      edit groups,
+      if rng.below(4) == 0 { :same(key, other) } else { :different(key, other) },
+    )
+  }
+
+  oldest_keys = groups.all().map(members => members[0])
+  var pairs = List<(Int, Int)>()
+  for at, newer in oldest_keys {
+    for older in oldest_keys[..at] {
+      if groups.classify(older, newer) == :undecided { pairs.push((older, newer)) }
+    }
+  }
+
+  limit = rng.below(pairs.size + 1)
+  expect groups.undecided() == pairs and groups.undecided(limit: limit) == pairs[..limit]
+}
