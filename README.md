@@ -120,8 +120,9 @@ It may read restrictions that it doesn't cite. A refused call takes as long as `
 
 `undecided` starts afresh on each call, and may pass over every key, label and separation again. So
 in a large collection, take the pairs in batches, and `classify` each before you ask, since an
-earlier answer may have settled it. When each group has just a few labels, it doesn't compare those
-that share none, so restricting each record to its postcode, say, keeps a large review quick.
+earlier answer may have settled it. Beyond that pass, groups that share no label cost it nothing,
+however many labels they have. So restricting each record to its district's postcodes, say, keeps a
+large review quick. Any other pair may cost a few nanoseconds for each label that it shares.
 
 A correction or its preview builds the collection again, and holds the old one meanwhile. However
 many statements go, that takes up to about five times as long as recording the collection afresh, as

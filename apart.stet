@@ -532,36 +532,25 @@ pub fn Groups.undecided(self, limit: Size? = none) -> List<(K, K)> {
 
   proof undecided_is_in_tables(self)
 
-  // The index knows each group so far by its oldest node.
-  var pairs = List<(K, K)>(), seen_roots = Set<Size>(), index = LabelIndex<L>.new()
+  // Each group so far has its root and its oldest node here. The index knows it by its position.
+  var seen = Map<Size, Size>(), index = LabelIndex<L>.new(), pairs = List<(K, K)>()
   for node in 0..@keys.size {
-    invariant if limit is some(most) { pairs.size <= most }
-    invariant every root: Size {
-      seen_roots.has(root) == any seen in 0..node { @partition.roots[seen] == root }
-    }
-
-    invariant @has_indexed(index, node) and @lists_pairs_before(pairs, 0, node)
-
-    proof no_pair_is_skipped(self, pairs, 0, node)
     if limit == pairs.size { return pairs }
     root = @partition.root(node)
-    if not seen_roots.add(root) { continue }
+    if seen.has(root) { continue }
     labels = @labels.of(root)
     candidates = index.candidates(labels)
-    prove every older in candidates { older < node }
-    for at, older in candidates {
-      invariant if limit is some(most) { pairs.size <= most }
-      invariant @lists_pairs_before(pairs, candidates.get(at) else node, node)
-
-      proof no_pair_is_skipped(self, pairs, older, node)
+    for candidate in candidates {
+      (other, older) = (seen.key_at(candidate), seen.value_at(candidate))
       if limit == pairs.size { return pairs }
-      prove older < @keys.size and node < @keys.size and root < @separations.size()
-      if not @must_differ(root, @partition.root(older)) {
+      if @separations.between(root, other) is none
+          and index.confirm(candidate, @labels.of(other), labels) {
         pairs.push((@keys.key_at(older), @keys.key_at(node)))
       }
     }
 
-    index.add(node, labels)
+    seen[root] = node
+    index.add()
   }
 
   proof no_pair_is_skipped(self, pairs, 0, @keys.size)

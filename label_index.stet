@@ -1,98 +1,79 @@
-// Finds the groups that may share a label with another, without comparing it with each of them. A
-// group is known by any number that the caller chooses.
+// Finds the groups that share a label with another, without comparing it with each of them. Groups
+// are numbered from 0, in the order in which they're added.
+//
+// Filing a group under its labels takes a pass over them all, which is wasted if it's quick to
+// compare. So a group is only filed once comparing it has missed as many labels as it has.
+
+import ./packed { PackedSet, Union }
 
 pub type LabelIndex<L: Key + Copy + Owned> {
-  pub readonly groups: List<Size>,
-  // The groups that aren't filed under their labels, and so are found by every search.
-  unfiled: List<Size>,
-  by_label: Map<L, List<Size>>,
-}
-  claim every group in @unfiled { @groups.has(group) }
-  claim every _, holders in @by_label {
-    every group in holders { @groups.has(group) }
-  }
-
-// A search for this label finds this group.
-pub spec fn LabelIndex.offers(self, group: Size, label: L) -> Bool {
-  @unfiled.has(group) or (@by_label.get(label) is some(holders) and holders.has(group))
+  pub readonly size: Size,
+  // The groups that aren't filed, and so are found by every search, each with its misses so far.
+  unfiled: Map<Size, Size>,
+  // A search meets a group once for each label that they share, so it takes up to 64 at a time.
+  by_label: Map<L, PackedSet>,
+  // This is empty between searches, and is only kept to save making it again.
+  found: Union,
 }
 
 pub fn LabelIndex.new() -> LabelIndex<L> {
-  claim result.groups.is_empty()
-
-  LabelIndex { groups: [], unfiled: [], by_label: Map() }
+  LabelIndex { size: 0, unfiled: Map(), by_label: Map(), found: Union() }
 }
 
-// Adds a group, given its labels, or none if it may take any.
-pub fn LabelIndex.add(edit self, group: Size, labels: read Set<L>?) {
-  claim @groups == old @groups + [group]
-  claim every other: Size, label: L {
-    if (old self).offers(other, label) or (other == group and allows(labels, label)) {
-      @offers(other, label)
-    }
-  }
+// Adds the next group.
+pub fn LabelIndex.add(edit self) {
+  @unfiled[@size] = 0
+  @size += 1
+}
 
-  @groups.push(group)
-  if labels is some(named) and @are_few(named) {
-    for label in named {
-      invariant every other: Size, done: L {
-        if (old self).offers(other, done)
-            or (other == group and named.has(done) and not _rest.has(done)) {
-          @offers(other, done)
-        }
-      }
-
-      @by_label.get_or_insert(label, []).push(group)
+// Returns the filed groups that have one of these labels, and all the unfiled ones, in ascending
+// order. None stands for any label.
+pub fn LabelIndex.candidates(edit self, labels: read Set<L>?) -> List<Size> {
+  wanted = labels else return List.filled_by(@size, group => group)
+  for group, _ in @unfiled { @found.add(group) }
+  if wanted.size <= @by_label.size {
+    for label in wanted {
+      if @by_label.get(label) is some(holders) { @found.add_all(holders) }
     }
   } else {
-    @unfiled.push(group)
-  }
-}
-
-// Returns every group that may take one of these labels, and perhaps others, in ascending order.
-pub fn LabelIndex.candidates(self, labels: read Set<L>?) -> List<Size> {
-  claim every group in result { @groups.has(group) }
-  claim every group: Size, label: L {
-    if allows(labels, label) and @offers(group, label) { result.has(group) }
-  }
-
-  claim every later in 0..result.size {
-    every at in 0..later { result[at] < result[later] }
-  }
-
-  var found = @gather(labels)
-  found.sort()
-  found.dedup()
-  found
-}
-
-fn LabelIndex.gather(self, labels: read Set<L>?) -> List<Size> {
-  claim every group in result { @groups.has(group) }
-  claim every group: Size, label: L {
-    if allows(labels, label) and @offers(group, label) { result.has(group) }
-  }
-
-  named = labels else return @groups
-  if not @are_few(named) { return @groups }
-  var found = copy @unfiled
-  for label in named {
-    invariant every group: Size, done: L {
-      if named.has(done) and not _rest.has(done) and @offers(group, done) { found.has(group) }
+    for label, holders in @by_label {
+      if wanted.has(label) { @found.add_all(holders) }
     }
-
-    holders = @by_label.get(label) else continue
-
-    // A group is found once for each label that it shares, so taking them all can be less work.
-    if holders.size >= @groups.size - found.size { return @groups }
-    found.extend(holders)
   }
 
-  found
+  @found.drain()
 }
 
-// A pass over more labels than there are groups could cost more than the comparisons that it saves.
-fn LabelIndex.are_few(self, labels: Set<L>) -> Bool { labels.size <= @groups.size }
+// Says whether a candidate may really take one of the labels that were searched for.
+pub fn LabelIndex.confirm(
+  edit self,
+  candidate: Size,
+  its_labels: read Set<L>?,
+  labels: read Set<L>?,
+) -> Bool {
+  own = its_labels else return true
+  wanted = labels else return true
+  edit missed = @unfiled.get(candidate) else return true
+  misses = if own.size < wanted.size {
+    count_misses(own, wanted)
+  } else {
+    count_misses(wanted, own)
+  }
 
-pub spec fn allows<L: Key + Copy + Owned>(labels: read Set<L>?, label: L) -> Bool {
-  labels is none or (labels is some(named) and named.has(label))
+  if misses < own.size - missed { missed += misses } else { @file(candidate, own) }
+  misses < min(own.size, wanted.size)
+}
+
+fn LabelIndex.file(edit self, group: Size, labels: Set<L>) {
+  @unfiled.swap_remove(group)
+  for label in labels { @by_label.get_or_insert(label, PackedSet()).add(group) }
+}
+
+// Counts the labels that come before the first one that the others have too.
+fn count_misses<L: Key + Copy + Owned>(labels: Set<L>, others: Set<L>) -> Size {
+  for at in 0..labels.size {
+    if others.has(labels.key_at(at)) { return at }
+  }
+
+  labels.size
 }

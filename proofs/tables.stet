@@ -139,15 +139,6 @@ spec fn Groups.is_first(self, node: Size) -> Bool {
     and every earlier in 0..node { @partition.roots[earlier] != @partition.roots[node] }
 }
 
-// The index has the first node of each group that starts before `end`, under each of its labels.
-spec fn Groups.has_indexed(self, index: LabelIndex<L>, end: Int) -> Bool {
-  (every node in index.groups { node < end and @is_first(node) }) and every node: Size, label: L {
-    if node < end and @is_first(node) and @labels.blame(@partition.roots[node], label) is none {
-      index.offers(node, label)
-    }
-  }
-}
-
 // These are the first nodes of two undecided groups, with the older first.
 spec fn Groups.is_question(self, older: Size, newer: Size) -> Bool {
   older < newer

@@ -36,19 +36,19 @@ fn recorded(statements: [Said]) -> (Groups<Int, Int>, Duration) {
   (groups, time)
 }
 
-// Checks that a collection lists these pairs, or the first half of them, in about the time that it
-// took to record and that it takes to classify them.
-fn verify_listing(what: Str, groups: Groups<Int, Int>, recording: Duration, pairs: [(Int, Int)]) {
+// Checks that a collection lists these pairs, or the first half of them. The time that it takes to
+// classify them is added to the baseline.
+fn verify_listing(what: Str, groups: Groups<Int, Int>, baseline: Duration, pairs: [(Int, Int)]) {
   reading = time_of(() => {
     if pairs.any(((a, b)) => groups.classify(a, b) != :undecided) { panic("a pair is wrong") }
   })
 
   half = pairs[..pairs.size / 2]
-  verify_time(what, recording + reading, () => {
+  verify_time(what, baseline + reading, () => {
     if groups.undecided() != pairs { panic("{what} gave the wrong pairs") }
   })
 
-  verify_time(what, recording + reading, () => {
+  verify_time(what, baseline + reading, () => {
     if groups.undecided(limit: half.size) != half { panic("{what} gave the wrong batch") }
   })
 }
@@ -104,6 +104,18 @@ fn drawn_labels(edit rng: random.Rng, key_count: Int, labels_per_key: Int, pool:
 
 fn span(first: Int, count: Int) -> List<Int> { List.filled_by(count, at => first + at) }
 
+// Returns how long it takes to file each key under its labels. With a million labels that's far
+// longer than recording them, since one table of them all doesn't fit in the processor's cache.
+fn filing(groups: Groups<Int, Int>) -> Duration {
+  time_of(() => {
+    var by_label = Map<Int, List<Int>>()
+    for statement in groups.statements {
+      :one_of(key, labels) = statement else continue
+      for label in labels { by_label.get_or_insert(label, []).push(key) }
+    }
+  })
+}
+
 // Lists the pairs of keys that pass a test, in the order in which `undecided` should.
 fn pairs_where(key_count: Int, is_open: fn(Int, Int) -> Bool) -> List<(Int, Int)> {
   var pairs = List<(Int, Int)>()
@@ -122,11 +134,12 @@ fn districts(postcode_count: Int) {
     List.filled_by(10_000, key => :one_of(key, span(key % 100 * postcode_count, postcode_count)))
   pairs = pairs_where(10_000, (older, newer) => older % 100 == newer % 100)
   (groups, recording) = recorded(statements)
-  verify_listing("listing districts of {postcode_count} postcodes", groups, recording, pairs)
+  what = "listing districts of {postcode_count} postcodes"
+  verify_listing(what, groups, recording + filing(groups), pairs)
 
   for (a, b) in pairs[..pairs.size - 99] { statements.push(:different(a, b)) }
   (reviewed, reviewing) = recorded(statements)
-  verify_time("asking for a late batch", reviewing, () => {
+  verify_time("asking for a late batch", reviewing + filing(reviewed), () => {
     if reviewed.undecided(limit: 1_000) != pairs.last_items(99) { panic("the batch is wrong") }
   })
 }
@@ -135,13 +148,13 @@ fn districts(postcode_count: Int) {
 fn sliding_years() {
   (groups, recording) = recorded(List.filled_by(10_000, key => :one_of(key, span(4 * key, 365))))
   pairs = pairs_where(10_000, (older, newer) => newer - older <= 91)
-  verify_listing("listing years that overlap", groups, recording, pairs)
+  verify_listing("listing years that overlap", groups, recording + filing(groups), pairs)
 }
 
 fn no_label_shared() {
   (groups, recording) =
     recorded(List.filled_by(2_000, key => :one_of(key, span(1_000 * key, 1_000))))
-  verify_listing("listing keys that share no label", groups, recording, [])
+  verify_listing("listing keys that share no label", groups, recording + filing(groups), [])
 }
 
 fn every_label_shared() {
@@ -194,7 +207,7 @@ fn drawn_layout(edit rng: random.Rng, layout: Layout, label_count: Int, place_co
   })
 
   what = "listing {layout} of {label_count} labels in {place_count} places"
-  verify_time(what, recording + reading, () => { _ = groups.undecided() })
+  verify_time(what, recording + filing(groups) + reading, () => { _ = groups.undecided() })
 }
 
 // If groups plainly share a label, asking one question at a time doesn't pass over their others.
