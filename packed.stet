@@ -5,12 +5,31 @@ import masks
 pub type PackedSet { blocks: List<Block> = [] }
 
 // Bit n stands for the number 64 * position + n.
-type Block { position: Size, bits: u64 }
+type Block { position: Position, bits: u64 }
 
-pub fn PackedSet.new() -> PackedSet { PackedSet {} }
+// Which word a number is in.
+type Position = Int where 0 <= it < 1 << 50
+
+pub type Number = Int where 0 <= it < 1 << 56
+
+pub spec fn PackedSet.has(self, number: Size) -> Bool {
+  any block in @blocks { block.has(number) }
+}
+
+spec fn Block.has(self, number: Size) -> Bool {
+  number / 64 == @position and has_bit(@bits, number % 64)
+}
+
+pub fn PackedSet.new() -> PackedSet {
+  claim every number: Size { not result.has(number) }
+
+  PackedSet {}
+}
 
 // Numbers pack best if they're added in ascending order.
-pub fn PackedSet.add(edit self, number: Size) {
+pub fn PackedSet.add(edit self, number: Number) {
+  claim every other: Size { @has(other) == ((old self).has(other) or other == number) }
+
   block = Block.of(number)
   if edit @blocks.last() is some(last) and last.position == block.position {
     last.bits |= block.bits
@@ -19,7 +38,9 @@ pub fn PackedSet.add(edit self, number: Size) {
   }
 }
 
-fn Block.of(number: Size) -> Block {
+fn Block.of(number: Number) -> Block {
+  claim every other: Size { result.has(other) == (other == number) }
+
   Block { position: number / 64, bits: u64(1) << (number % 64) }
 }
 
@@ -27,18 +48,46 @@ fn Block.of(number: Size) -> Block {
 pub type Union {
   words: List<u64> = [],
   // The positions of the words that aren't 0.
-  used: List<Size> = [],
+  used: List<Position> = [],
+}
+  claim every position in @used { position < @words.size }
+  claim every position: Position {
+    if position < @words.size and @words[position] != 0 { @used.has(position) }
+  }
+
+pub spec fn Union.has(self, number: Size) -> Bool {
+  number < 1 << 56 and number / 64 < @words.size and has_bit(@words[number / 64], number % 64)
 }
 
-pub fn Union.new() -> Union { Union {} }
+pub fn Union.new() -> Union {
+  claim every number: Size { not result.has(number) }
 
-pub fn Union.add(edit self, number: Size) { @add_block(Block.of(number)) }
+  Union {}
+}
+
+pub fn Union.add(edit self, number: Number) {
+  claim every other: Size { @has(other) == ((old self).has(other) or other == number) }
+
+  @add_block(Block.of(number))
+}
 
 pub fn Union.add_all(edit self, set: PackedSet) {
-  for block in set.blocks { @add_block(block) }
+  claim every number: Size { @has(number) == ((old self).has(number) or set.has(number)) }
+
+  for done, block in set.blocks {
+    invariant every number: Size {
+      @has(number) == ((old self).has(number) or any at in 0..done { set.blocks[at].has(number) })
+    }
+
+    @add_block(block)
+  }
 }
 
 fn Union.add_block(edit self, block: Block) {
+  claim every number: Size {
+    @has(number) == ((old self).has(number) or block.has(number))
+  }
+
   @words.grow_to(block.position + 1, 0)
   if @words[block.position] == 0 { @used.push(block.position) }
   @words[block.position] |= block.bits
@@ -46,16 +95,65 @@ fn Union.add_block(edit self, block: Block) {
 
 // Removes all the numbers, and returns them in ascending order.
 pub fn Union.drain(edit self) -> List<Size> {
+  claim never panics
+  claim terminates
+  claim every number: Size { result.has(number) == (old self).has(number) }
+  claim every number: Size { not @has(number) }
+  claim are_ascending(result)
+
   var numbers = List<Size>()
   @used.sort()
-  for position in @used {
-    var bits = replace(edit @words[position], 0)
-    while bits != 0 {
-      numbers.push(64 * position + masks.first_set_bit(bits))
-      bits = masks.clear_first_set_bit(bits)
+  @used.dedup()
+  for done, position in @used {
+    invariant are_ascending(numbers)
+    invariant every number: Size {
+      numbers.has(number)
+        == ((old self).has(number) and (done == @used.size or number / 64 < @used[done]))
     }
+
+    Block { position, bits: @words[position] }.unpack(edit numbers)
   }
 
-  @used.clear()
+  while @used.pop() is some(position) {
+    decreases @used.size
+
+    @words[position] = 0
+  }
+
   numbers
+}
+
+// Appends a block's numbers to a list, in ascending order.
+fn Block.unpack(self, edit numbers: List<Size>) {
+  proved require are_ascending(numbers) and every number in numbers { number < 64 * @position }
+  claim never panics
+  claim terminates
+  claim every number: Size {
+    numbers.has(number) == ((old numbers).has(number) or @has(number))
+  }
+
+  claim are_ascending(numbers)
+
+  var bits = @bits
+  spec var from: Int = 0
+  while bits != 0 {
+    decreases bits
+    invariant 0 <= from <= 64
+    invariant every bit in 0..64 { has_bit(bits, bit) == (bit >= from and has_bit(@bits, bit)) }
+    invariant are_ascending(numbers) and every number in numbers { number < 64 * @position + from }
+    invariant every number: Size {
+      numbers.has(number) == ((old numbers).has(number) or (@has(number) and number % 64 < from))
+    }
+
+    first = masks.first_set_bit(bits)
+    numbers.push(64 * @position + first)
+    bits = masks.clear_first_set_bit(bits)
+    spec from = first + 1
+  }
+}
+
+pub spec fn are_ascending(numbers: [Size]) -> Bool {
+  every later in 0..numbers.size {
+    every at in 0..later { numbers[at] < numbers[later] }
+  }
 }

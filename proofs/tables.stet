@@ -139,6 +139,31 @@ spec fn Groups.is_first(self, node: Size) -> Bool {
     and every earlier in 0..node { @partition.roots[earlier] != @partition.roots[node] }
 }
 
+// The map has the root and the first node of each group that starts before `end`, in order.
+spec fn Groups.has_seen(self, seen: Map<Size, Size>, end: Int) -> Bool {
+  seen.size <= end
+    and (every root, node in seen {
+      node < end and @is_first(node) and @partition.roots[node] == root
+    })
+    and (every node in 0..@keys.size {
+      if node < end { seen.has(@partition.roots[node]) }
+    })
+    and every later in 0..seen.size {
+      every at in 0..later { seen.value_at(at) < seen.value_at(later) }
+    }
+}
+
+// The index has the groups that have been seen, and any that it has filed are under their labels.
+spec fn Groups.has_indexed(self, index: LabelIndex<L>, seen: Map<Size, Size>) -> Bool {
+  index.size == seen.size and every at in 0..seen.size {
+    every label: L {
+      if index.is_filed(at) {
+        index.is_under(at, label) == (@labels.blame(seen.key_at(at), label) is none)
+      }
+    }
+  }
+}
+
 // These are the first nodes of two undecided groups, with the older first.
 spec fn Groups.is_question(self, older: Size, newer: Size) -> Bool {
   older < newer
@@ -163,6 +188,34 @@ spec fn Groups.lists_pairs_before(self, pairs: [(K, K)], older: Int, newer: Int)
     and every later in 0..pairs.size {
       every at in 0..later { @comes_before(pairs[at], pairs[later]) }
     }
+}
+
+// The first node of the candidate at this position, or `end` if there's none left.
+spec fn next_node(seen: Map<Size, Size>, candidates: [Size], at: Int, end: Int) -> Int {
+  if candidates.get(at) is some(group) and group < seen.size { seen.value_at(group) } else { end }
+}
+
+proof fn one_more_pair<K: Key + Copy + Owned, L: Key + Copy + Owned>(
+  groups: Groups<K, L>,
+  pairs: [(K, K)],
+  older: Size,
+  next: Int,
+  newer: Size,
+) {
+  require groups.lists_pairs_before(pairs, older, newer) and older < next
+  require every first: Size {
+    if groups.is_question(first, newer) and first > older { first >= next }
+  }
+
+  claim if groups.is_question(older, newer) {
+    groups.lists_pairs_before(
+      pairs + [(groups.keys.key_at(older), groups.keys.key_at(newer))],
+      next,
+      newer,
+    )
+  } else {
+    groups.lists_pairs_before(pairs, next, newer)
+  }
 }
 
 proof fn some_node_is_first<K: Key + Copy + Owned, L: Key + Copy + Owned>(
