@@ -129,6 +129,33 @@ test "of several groups that need a label, the one that runs out first is cited"
   expect_needed(edit groups, "charity", groups.statements[1..3])
 }
 
+fn failure_to_retire(edit groups: Book, label: Text) -> Text {
+  _ = groups.retire(label) catch failure { return "{failure}" }
+  panic("the label was retired")
+}
+
+test "one failure covers both of the groups that need a label" {
+  var groups = recorded([
+    :one_of("a", ["person", "charity"]),
+    :one_of("b", ["charity", "company"]),
+    :one_of("c", ["charity", "trust"]),
+    :one_of("d", ["person", "charity"]),
+    :same("c", "d"),
+    :same("a", "b"),
+    :one_of("e", ["charity"]),
+    :one_of("f", ["person", "charity"]),
+    :same("e", "f"),
+  ])
+  expect failure_to_retire(edit groups, "charity")
+    == "can't retire charity, as it would leave a group with no permitted label: "
+      + "c is one of [charity, trust]; d is one of [person, charity]; c is the same as d "
+      + "(and 1 more group)"
+
+  _ = groups.take_back([:same("a", "b"), :same("c", "d")])
+  _ = groups.retire("charity")
+  expect may_only_be(groups, "e", "person")
+}
+
 test "a failure to retire prints in plain words" {
   expect "{UnusedLabel<Text> { label: "persn" }}"
     == "can't retire persn, as no standing restriction names it"
