@@ -57,13 +57,14 @@ pub data Unmatched<K: Key + Copy + Owned, L: Key + Copy + Owned> { statement: St
 // A label that can't be retired, since no standing restriction names it.
 pub data UnusedLabel<L: Key + Copy + Owned> { label: L }
 
-// A label that can't be retired, since that would leave a group with no permitted label.
+// A label that can't be retired, since that would leave some groups with no permitted label.
 pub data NeededLabel<K: Key + Copy + Owned, L: Key + Copy + Owned> {
   label: L,
-  // Restrictions that have no other label in common, and the merges that put them on one group.
-  // They're as they stand, and come oldest first.
-  because: List<Statement<K, L>>,
-}
+  // One reason for each of those groups, in the order in which they run out. A reason has
+  // restrictions with no other label in common, and the merges that put them on one group. They're
+  // as they stand, and come oldest first.
+  reasons: List<List<Statement<K, L>>>,
+} where not reasons.is_empty()
 
 // Keys of type K, sorted into groups that take labels of type L. A key that it hasn't been told of
 // counts as being in a group of its own.
@@ -387,8 +388,8 @@ pub fn Groups.retire(edit self, label: L) -> List<Statement<K, L>>
   }
 
   // A group that could take another label is never in the way.
-  claim if fails NeededLabel(_) {
-    any key: K { @may_only_take(key, label) }
+  claim if fails NeededLabel(needed) {
+    every reason in needed.reasons { @may_only_take(reason[0].subject(), label) }
   }
 
   naming = @statements.filter(said => said is :one_of(_, labels) and labels.has(label))

@@ -7,8 +7,8 @@ part of apart
 fn Groups.retired(self, label: L) -> Groups<K, L> fails NeededLabel<K, L> {
   claim never panics
   claim if fails NeededLabel(needed) { @shows_need(needed, label) }
-  claim if fails {
-    any key: K { @may_only_take(key, label) }
+  claim if fails NeededLabel(needed) {
+    every reason in needed.reasons { @may_only_take(reason[0].subject(), label) }
   }
 
   claim if succeeds {
@@ -25,7 +25,7 @@ fn Groups.retired(self, label: L) -> Groups<K, L> fails NeededLabel<K, L> {
     statement = said.without(label) else continue
     groups.record(statement) catch refusal {
       proof conflict_is_over_a_last_label(self, groups, statement, label)
-      fail NeededLabel { label, because: @originals(refusal.because + [statement], label) }
+      fail NeededLabel { label, reasons: [@originals(refusal.because + [statement], label)] }
     }
   }
 

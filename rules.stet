@@ -336,11 +336,52 @@ pub spec fn can_do_without<K: Key + Copy + Owned, L: Key + Copy + Owned>(
   }
 }
 
-// The failure names this label, and cites standing statements that can't do without it.
+// The key whose group a statement is about.
+pub spec fn Statement.subject(self) -> K { @keys()[0] }
+
+// Of the first `count` statements, those about this key's group can't do without the label.
+pub spec fn Groups.runs_out(self, key: K, label: L, count: Int) -> Bool {
+  opaque  // Most proofs don't need this, and it slows them down.
+  not any world: World<K, L> {
+    every at, said in @statements {
+      if at < count and @are_together(said.subject(), key) and said.struck(label) is some(left) {
+        world.bears_out(left)
+      }
+    }
+  }
+}
+
+// Going through the statements in order, a's group runs out while b's still has a label.
+pub spec fn Groups.runs_out_sooner(self, a: K, b: K, label: L) -> Bool {
+  not @are_together(a, b) and any count: Int {
+    @runs_out(a, label, count) and not @runs_out(b, label, count)
+  }
+}
+
+// These are standing statements about one group, and they can't do without the label.
+pub spec fn Groups.is_reason_to_keep(self, reason: [Statement<K, L>], label: L) -> Bool {
+  not reason.is_empty()
+    and (every said in reason {
+      @statements.has(said) and @are_together(said.subject(), reason[0].subject())
+    })
+    and not can_do_without(reason, label)
+}
+
+// The failure names this label. It has one reason for each group that runs out, in the order in
+// which they do, and none for any other.
 pub spec fn Groups.shows_need(self, needed: NeededLabel<K, L>, label: L) -> Bool {
+  reasons = needed.reasons
   needed.label == label
-    and (every reason in needed.because { @statements.has(reason) })
-    and not can_do_without(needed.because, label)
+    and (every reason in reasons { @is_reason_to_keep(reason, label) })
+    and (every key: K {
+      @runs_out(key, label, @statements.size)
+        == any reason in reasons { @are_together(reason[0].subject(), key) }
+    })
+    and every later in 0..reasons.size {
+      every at in 0..later {
+        @runs_out_sooner(reasons[at][0].subject(), reasons[later][0].subject(), label)
+      }
+    }
 }
 
 // A collection's answers depend only on its standing statements, and not on any that it once had.

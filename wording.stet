@@ -37,7 +37,7 @@ pub UnusedLabel<L: Shown> is Shown {
 
 pub NeededLabel<K: Shown, L: Shown> is Shown {
   fn text(self) -> Text {
-    reasons = @because.map(reason => "{reason}").join("; ")
-    "can't retire {@label}, as it would leave a group with no permitted label: {reasons}"
+    first = @reasons[0].map(said => "{said}").join("; ")
+    "can't retire {@label}, as it would leave a group with no permitted label: {first}"
   }
 }

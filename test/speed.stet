@@ -403,7 +403,7 @@ fn retiring() {
   statements.extend([:one_of(0, [0, 1]), :one_of(length, [0, 2])])
   verify_correction("failing to retire a label", statements, (edit groups) => {
     _ = groups.retire(0) catch failure {
-      if failure is NeededLabel(needed) and needed.because.size == statements.size { return }
+      if failure is NeededLabel(needed) and needed.reasons == [statements] { return }
     }
 
     panic("the whole chain wasn't cited")

@@ -296,16 +296,35 @@ fn leaves_no_label(said: [Said]) -> Bool {
   said.any(it => shared_labels(said, group(said, keys_of(it)[0])).is_empty())
 }
 
-// The reasons have to be standing statements in order, and to be enough, with none to spare.
+// For each group that runs out of labels, in the order in which they do, its statements until then.
+fn stuck_groups(said: [Said], label: Int) -> List<List<Said>> {
+  var stuck = List<List<Said>>(), stuck_keys = Set<Int>()
+  for at, statement in said {
+    keys = group(said, keys_of(statement)[0])
+    so_far = said[..at + 1].filter(it => keys_of(it).all(key => keys.has(key)))
+    if not stuck_keys.has_any(keys) and leaves_no_label(struck(so_far, label)) {
+      stuck.push(so_far)
+      stuck_keys.add_all(keys)
+    }
+  }
+
+  stuck
+}
+
+// A reason has to be some of these statements in order, and to be enough, with none to spare.
+fn expect_reason_to_keep(said: [Said], label: Int, because: [Said]) {
+  expect because == Set.of(said).keys().filter(it => because.has(it))
+  expect leaves_no_label(struck(because, label))
+  for at in 0..because.size {
+    expect not leaves_no_label(struck(because[..at] + because[at + 1..], label))
+  }
+}
+
 fn expect_needed(edit groups: Groups<Int, Int>, said: [Said], label: Int) {
   _ = groups.retire(label) catch NeededLabel(needed) {
-    because = needed.because
-    expect needed.label == label and because == Set.of(said).keys().filter(it => because.has(it))
-    expect leaves_no_label(struck(because, label))
-    for at in 0..because.size {
-      expect not leaves_no_label(struck(because[..at] + because[at + 1..], label))
-    }
-
+    stuck = stuck_groups(said, label)
+    expect needed.label == label and needed.reasons.size == stuck.size
+    for at, reason in needed.reasons { expect_reason_to_keep(stuck[at], label, reason) }
     return
   }
 
@@ -449,6 +468,27 @@ test "reviews that retire labels agree with the model" {
       4..=7 => :record(:one_of(rng.below(key_count), labels))
       else => :record(drawn_statement(edit rng, key_count))
     })
+  }
+
+  expect_agreement(calls, key_count)
+}
+
+// Every restriction names the label, so several groups often need it, and some in several ways.
+test "retiring a label that many groups need agrees with the model" {
+  key_count = each(6, 12, 18)
+  var rng = random.new(each(0..30)), calls = List<Call>()
+  for _ in 0..2 * key_count {
+    (a, b) = (rng.below(key_count), rng.below(key_count))
+    labels = List.filled_by(rng.below(label_count), _ => rng.below(label_count)) + [0]
+    calls.push(:record(match rng.below(8) {
+      0 => :different(a, b)
+      1..=2 => :same(a, b)
+      else => :one_of(a, labels)
+    }))
+  }
+
+  for _ in 0..2 {
+    calls.extend([:retire(0), :take_back(drawn_picks(edit rng, key_count))])
   }
 
   expect_agreement(calls, key_count)

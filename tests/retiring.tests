@@ -14,9 +14,9 @@ fn may_only_be(groups: Book, key: Text, label: Text) -> Bool {
   groups.permitted(key)?.keys() == [label]
 }
 
-fn expect_needed(edit groups: Book, label: Text, because: List<Said>) {
+fn expect_needed(edit groups: Book, label: Text, reasons: List<List<Said>>) {
   before = copy groups
-  expect groups.retire(label) fails NeededLabel { label, because }
+  expect groups.retire(label) fails NeededLabel { label, reasons }
   expect groups.statements == before.statements and groups.all() == before.all()
 }
 
@@ -94,7 +94,7 @@ test "a label can't be retired while it's all that a group's restrictions share"
   ]
   var groups = recorded([:one_of("c", ["charity"]), :same("b", "c")])
   for statement in made { groups.record(statement) }
-  expect_needed(edit groups, "charity", made)
+  expect_needed(edit groups, "charity", [made])
   expect may_only_be(groups, "a", "charity")
 
   _ = groups.take_back([made[each(0..3)]])
@@ -109,7 +109,7 @@ test "restrictions on one key can need a label, though each two of them share an
     :one_of("a", ["trust", "person", "charity"]),
   ]
   var groups = recorded(made + made)
-  expect_needed(edit groups, "charity", made)
+  expect_needed(edit groups, "charity", [made])
 }
 
 test "a group's only label can be retired if what ruled out the others is taken back" {
@@ -119,14 +119,15 @@ test "a group's only label can be retired if what ruled out the others is taken 
   expect may_only_be(groups, "a", "company")
 }
 
-test "of several groups that need a label, the one that runs out first is cited" {
+test "of several groups that need a label, the one that runs out first is cited first" {
   var groups = recorded([
     :one_of("a", ["person", "charity"]),
     :one_of("b", ["person", "charity"]),
     :one_of("b", ["charity", "company"]),
     :one_of("a", ["charity", "company"]),
   ])
-  expect_needed(edit groups, "charity", groups.statements[1..3])
+  made = copy groups.statements
+  expect_needed(edit groups, "charity", [[made[1], made[2]], [made[0], made[3]]])
 }
 
 fn failure_to_retire(edit groups: Book, label: Text) -> Text {
@@ -146,6 +147,8 @@ test "one failure covers both of the groups that need a label" {
     :one_of("f", ["person", "charity"]),
     :same("e", "f"),
   ])
+  made = copy groups.statements
+  expect_needed(edit groups, "charity", [[made[2], made[3], made[4]], [made[0], made[1], made[5]]])
   expect failure_to_retire(edit groups, "charity")
     == "can't retire charity, as it would leave a group with no permitted label: "
       + "c is one of [charity, trust]; d is one of [person, charity]; c is the same as d "
@@ -161,7 +164,7 @@ test "a failure to retire prints in plain words" {
     == "can't retire persn, as no standing restriction names it"
 
   because: List<Statement<Text, Int>> = [:one_of("a", [0, 1]), :one_of("a", [0, 2])]
-  expect "{NeededLabel<Text, Int> { label: 0, because }}"
+  expect "{NeededLabel<Text, Int> { label: 0, reasons: [because] }}"
     == "can't retire 0, as it would leave a group with no permitted label: "
       + "a is one of [0, 1]; a is one of [0, 2]"
 }
