@@ -1,11 +1,7 @@
 # Notes
 
 ## Open questions about the spec
-- **What should retiring a label do if it would leave a group with no label?** Take
-  a:[person, charity], b:[charity, company] and a=b. Striking charity leaves a:[person], b:[company]
-  and a=b, which can't all stand. The ticket doesn't cover this. I kept rule 2, so the call fails,
-  changes nothing, and cites the statements to settle first. To succeed, it would have to drop a
-  merge, which the ticket forbids, or guess which restriction is wrong.
+None.
 
 ## Rules that must always hold
 1. A merge is refused exactly when it would join separated keys or leave a group with no permitted
@@ -26,6 +22,8 @@
    unprotected merges, and each would be refused if I said it again.
 9. Retiring a label leaves no standing restriction that names it. Every merge and separation still
    stands, and every key is still known, with its age.
+10. When retiring fails because groups need the label, it gives a sufficient reason for each of
+    those groups once, and for no other.
 
 ## Other rules
 - A key that was never mentioned can be asked about. It's the same as itself, undecided against
@@ -53,6 +51,3 @@
 - Retiring a label strikes it from each restriction in place, and takes back those that name no
   other. It lists them as they stood, oldest first, and fails if there are none. It isn't a ban, and
   it's about as quick as taking back.
-- If retiring a label would leave several groups with no label, the failure is about the one that
-  runs out first, going through the statements in order. It cites them as they stand, with the label
-  still in them, oldest first.

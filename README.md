@@ -108,9 +108,11 @@ repeats. Merges, separations and keys all stay. It isn't a ban, so you can name 
 It can fail in two ways, each of which names the `label` and changes nothing:
 - `UnusedLabel`, if no standing restriction names it.
 - `NeededLabel`, if a group would be left with no label. Say that a is a person or a charity, b is a
-  charity or a company, and they're the same. Then they can only be a charity. `because` has those
-  statements as they stand, oldest first. Take one back, and try again. Other statements may need
-  the label too, and the next failure would cite those.
+  charity or a company, and they're the same. Then they can only be a charity, and those three
+  statements are the reason. `reasons` has one for each such group, in the order in which they run
+  out, going through the statements in order. Each lists its statements as they stand, oldest first.
+  Take back a statement from each, and try again. A group that's stuck in several ways only gets the
+  first reason that arises, so it may need another try.
 
 ## Speed
 `merge`, `separate` and `restrict` take amortized logarithmic time, plus a pass over the labels.
@@ -129,8 +131,8 @@ many statements go, that takes up to about five times as long as recording the c
 it is before or after the correction, whichever is slower. So take many statements back in one call.
 With nothing in its way, `overrule` is about as quick as `record`.
 
-`retire` builds the collection again too, and is about as quick as `take_back`. If it fails with
-`NeededLabel`, finding the reasons can take as long again.
+`retire` builds the collection again too, and is about as quick as `take_back`. Failing with
+`NeededLabel` takes up to about four times as long as recording, however many groups it covers.
 
 ## What's proved
 The proofs are checked with Int keys and labels, and other types run the same generic code.

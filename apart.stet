@@ -359,6 +359,7 @@ pub fn Groups.preview_overrule(
 // the restrictions that named it, as they stood, oldest first. The label may be named again later.
 //
 // It fails if no restriction names the label, or if a group would be left with no permitted label.
+// That failure has a reason for each such group.
 pub fn Groups.retire(edit self, label: L) -> List<Statement<K, L>>
     fails UnusedLabel<L> | NeededLabel<K, L> {
   claim never panics

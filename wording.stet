@@ -38,6 +38,9 @@ pub UnusedLabel<L: Shown> is Shown {
 pub NeededLabel<K: Shown, L: Shown> is Shown {
   fn text(self) -> Text {
     first = @reasons[0].map(said => "{said}").join("; ")
-    "can't retire {@label}, as it would leave a group with no permitted label: {first}"
+    summary = "can't retire {@label}, as it would leave a group with no permitted label: {first}"
+    others = @reasons.size - 1
+    if others == 0 { return summary }
+    "{summary} (and {others} more {if others == 1 { "group" } else { "groups" }})"
   }
 }

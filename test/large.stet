@@ -1,5 +1,5 @@
 // Runs the shapes of input that would take hours if a step were quadratic.
-import apart { Groups }
+import apart { Groups, NeededLabel, Statement }
 
 const size = 200_000
 
@@ -96,6 +96,25 @@ fn retired_from_chain() {
   verify("the label", groups.permitted("k1")?.size == 1 and groups.permits("k1", "person"))
 }
 
+// Many groups need the retired label, and one failure is enough to settle them all.
+fn retired_from_stuck_groups() {
+  count = 10_000
+  var groups = Groups<Text, Text>.new(), expected = List<List<Statement<Text, Text>>>()
+  for at in 1..=count {
+    groups.restrict("a{at}", ["person", "charity"])
+    groups.restrict("b{at}", ["charity", "company"])
+    groups.merge("a{at}", "b{at}")
+    expected.push(copy groups.statements.last_items(3))
+  }
+
+  _ = groups.retire("charity") catch NeededLabel(needed) {
+    verify("the reasons", needed.reasons == expected)
+    _ = groups.take_back(needed.reasons.map(reason => reason[2]))
+  }
+
+  verify("what was shortened", groups.retire("charity").size == 2 * count)
+}
+
 fn main() {
   long_chain()
   tournament()
@@ -104,4 +123,5 @@ fn main() {
   many_questions()
   overruled_ladder()
   retired_from_chain() catch failure { panic("{failure}") }
+  retired_from_stuck_groups() catch failure { panic("{failure}") }
 }

@@ -410,6 +410,24 @@ fn retiring() {
   })
 }
 
+// The keys are dealt into chains, each of whose ends share only the retired label.
+fn stuck_chains(chain_count: Int) {
+  size = 60_000
+  var statements: List<Said> =
+    List.filled_by(size - chain_count, key => :same(key, key + chain_count))
+  for key in 0..chain_count {
+    statements.extend([:one_of(key, [0, 1]), :one_of(size - 1 - key, [0, 2])])
+  }
+
+  verify_correction("failing to retire from {chain_count} groups", statements, (edit groups) => {
+    _ = groups.retire(0) catch failure {
+      if failure is NeededLabel(needed) and needed.reasons.size == chain_count { return }
+    }
+
+    panic("a chain wasn't cited")
+  })
+}
+
 fn main() {
   var rng = random.new(1)
   for labels_per_key in [1, 3, 20] {
@@ -447,4 +465,5 @@ fn main() {
   late_separations(edit rng)
   nothing_in_the_way()
   retiring()
+  for chain_count in [10, 1_000, 30_000, 60_000] { stuck_chains(chain_count) }
 }

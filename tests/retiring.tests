@@ -159,12 +159,37 @@ test "one failure covers both of the groups that need a label" {
   expect may_only_be(groups, "e", "person")
 }
 
+test "a group that's stuck in two ways gets one reason, and needs another try" {
+  first: List<Said> = [
+    :one_of("a", ["person", "charity"]),
+    :one_of("b", ["charity", "company"]),
+    :same("a", "b"),
+  ]
+  second: List<Said> = [
+    :one_of("c", ["person", "charity"]),
+    :one_of("d", ["charity", "company"]),
+    :same("c", "d"),
+  ]
+  var groups = recorded(first + second + [:same("b", "c")])
+  expect_needed(edit groups, "charity", [first])
+  expect failure_to_retire(edit groups, "charity").ends_with("; a is the same as b")
+
+  _ = groups.take_back([:same("a", "b")])
+  expect_needed(edit groups, "charity", [second])
+}
+
 test "a failure to retire prints in plain words" {
   expect "{UnusedLabel<Text> { label: "persn" }}"
     == "can't retire persn, as no standing restriction names it"
 
   because: List<Statement<Text, Int>> = [:one_of("a", [0, 1]), :one_of("a", [0, 2])]
-  expect "{NeededLabel<Text, Int> { label: 0, reasons: [because] }}"
+  (count, ending) = each(
+    (1, ""),
+    (2, " (and 1 more group)"),
+    (3, " (and 2 more groups)"),
+    (10_000, " (and 9999 more groups)"),
+  )
+  expect "{NeededLabel<Text, Int> { label: 0, reasons: List.filled(count, because) }}"
     == "can't retire 0, as it would leave a group with no permitted label: "
-      + "a is one of [0, 1]; a is one of [0, 2]"
+      + "a is one of [0, 1]; a is one of [0, 2]{ending}"
 }
