@@ -185,8 +185,10 @@ Every call in the table ends, and doesn't panic, as long as there's memory for i
   gain labels, if one of its restrictions is taken back.
 - It fails with `UnusedLabel` exactly when no standing restriction names the label.
 - It fails with `NeededLabel` exactly when the statements that it would leave couldn't all be true.
-  That only happens if some group may take no other label. The failure cites only standing
-  statements, and those alone are enough to cause it.
+- That failure has one reason for each group whose own statements couldn't then all be true, and
+  none for any other group. Such a group may take no other label. A reason cites only standing
+  statements about its group, and those alone are enough to cause the failure. The reasons come in
+  the order in which their groups run out.
 - Either failure names the label and changes nothing.
 
 ### After correcting or retiring
@@ -196,9 +198,9 @@ collection with the same keys and standing statements.
 ## What's only tested
 These are compared with a slow model of the spec, or checked by examples and large inputs:
 - No cited statement can be left out. A different and shorter reason may still exist.
-- Which reason is given when there are several, and the order of its statements. After a correction
-  or `retire`, the reasons and the order of a `permitted` Set are those that a new collection would
-  give.
+- Which reason is given when there are several, and the order of its statements. For a group that's
+  stuck in several ways, `retire` gives the first that arises. After a correction or `retire`, the
+  reasons and the order of a `permitted` Set are those that a new collection would give.
 - When one statement makes two keys known, the first counts as the older.
 - How statements and failures print.
 - The speed, for the shapes of input in [test/](test). They'd show a step that had become quadratic

@@ -65,7 +65,7 @@ fn Groups.clash_reasons(self, a: K, b: K) -> Cited {
   proved require not @share_a_label(a, b)
   claim never panics
   claim @rules_out(result, :same(a, b))
-  claim @has_numbers(result)
+  claim @are_about(result, [a, b])
 
   proof shared_label_is_in_tables(self, a, b)
   numbers = @labels.behind_clash(@partition.root(@node(a)), @partition.root(@node(b)))
@@ -77,7 +77,7 @@ fn Groups.exclusion_reasons(self, key: K, labels: [L]) -> Cited {
   proved require every label in labels { not @may_take(key, label) }
   claim never panics
   claim @rules_out(result, :one_of(key, labels))
-  claim @has_numbers(result)
+  claim @are_about(result, [key])
 
   if labels.is_empty() { return Cited() }
   proof shared_label_is_in_tables(self, key, key)
@@ -106,7 +106,7 @@ fn Groups.restriction_reasons(self, numbers: [Size], wanted: Choice<L>, a: K, b:
     }
   }
 
-  claim @has_numbers(result)
+  claim @are_about(result, [a, b])
 
   distinct = Set.of(numbers).into_list()
   lists = distinct.map(number => @restriction(number).1)
@@ -127,7 +127,7 @@ fn Groups.restriction_reasons(self, numbers: [Size], wanted: Choice<L>, a: K, b:
   needed = clash.needed(lists, wanted)
   var cited = Cited(), trail = Trail()
   for done, at in needed {
-    invariant @has_numbers(cited) and @partition.is_trail(trail)
+    invariant @are_about(cited, [a, b]) and @partition.is_trail(trail)
     invariant every world: World<K, L> {
       if @hold_in(cited, world) and world.agrees(a, b) { @all_agree(trail, a, world) }
     }
@@ -189,7 +189,7 @@ fn Groups.cite_further_merges(self, edit cited: Cited, edit trail: Trail, start:
   claim never panics
   claim @partition.is_trail(trail)
   claim every number in old cited { cited.has(number) }
-  claim if @has_numbers(old cited) { @has_numbers(cited) }
+  claim every number in cited { (old cited).has(number) or @is_about(number, start) }
   claim every world: World<K, L> {
     if @hold_in(cited, world) and @all_agree(old trail, start, world) {
       world.agrees(start, end) and @all_agree(trail, start, world)
@@ -199,7 +199,8 @@ fn Groups.cite_further_merges(self, edit cited: Cited, edit trail: Trail, start:
   fork = @partition.fork(trail, @node(start), @node(end))
   chain = @partition.chain(fork, @node(end))
   for at, link in chain {
-    invariant if @has_numbers(old cited) { @has_numbers(cited) }
+    invariant every number in cited { (old cited).has(number) or @is_about(number, start) }
+    invariant at == 0 or @partition.are_joined(fork, chain[at - 1].end)
     invariant every world: World<K, L> {
       if @hold_in(cited, world) and @all_agree(old trail, start, world) {
         world.agrees(start, @keys.key_at(if at == 0 { fork } else { chain[at - 1].end }))

@@ -367,6 +367,13 @@ pub spec fn Groups.is_reason_to_keep(self, reason: [Statement<K, L>], label: L) 
     and not can_do_without(reason, label)
 }
 
+// One of the reasons is about this key's group.
+pub spec fn Groups.has_reason(self, reasons: [List<Statement<K, L>>], key: K) -> Bool {
+  any reason in reasons {
+    not reason.is_empty() and @are_together(reason[0].subject(), key)
+  }
+}
+
 // The failure names this label. It has one reason for each group that runs out, in the order in
 // which they do, and none for any other.
 pub spec fn Groups.shows_need(self, needed: NeededLabel<K, L>, label: L) -> Bool {
@@ -374,8 +381,7 @@ pub spec fn Groups.shows_need(self, needed: NeededLabel<K, L>, label: L) -> Bool
   needed.label == label
     and (every reason in reasons { @is_reason_to_keep(reason, label) })
     and (every key: K {
-      @runs_out(key, label, @statements.size)
-        == any reason in reasons { @are_together(reason[0].subject(), key) }
+      @runs_out(key, label, @statements.size) == @has_reason(reasons, key)
     })
     and every later in 0..reasons.size {
       every at in 0..later {

@@ -33,6 +33,7 @@ proof fn conflict_is_over_a_last_label<K: Key + Copy + Owned, L: Key + Copy + Ow
   require groups.are_left(part.statements, label)
   require any said in groups.statements { said.struck(label) == statement }
   require part.conflict_with(statement) is not none
+  claim part.conflict_with(statement) == :no_label_left
   claim groups.may_only_take(statement.keys()[0], label)
 
   key = statement.keys()[0]
@@ -84,4 +85,181 @@ proof fn nothing_else_is_lost<K: Key + Copy + Owned, L: Key + Copy + Owned>(
   prove every said in before.statements { said.names(label) or said.struck(label) == said }
   joins_nothing_new(before, after)
   joins_nothing_new(after, before)
+}
+
+// Each of the part's statements is what's left of its origin, which is among the first `count`.
+spec fn Groups.are_origins(
+  self,
+  origins: Origins,
+  part: Groups<K, L>,
+  label: L,
+  count: Int,
+) -> Bool {
+  origins.size == part.statements.size and every at, number in origins {
+    number < min(count, @statements.size)
+      and @statements[number].struck(label) == part.statements[at]
+  }
+}
+
+// The part has what's left of the first `count` statements, but for groups that have a reason.
+spec fn Groups.has_the_rest(
+  self,
+  part: Groups<K, L>,
+  reasons: [List<Statement<K, L>>],
+  label: L,
+  count: Int,
+) -> Bool {
+  every at, said in @statements {
+    if at < count and said.struck(label) is some(left) {
+      part.statements.has(left) or @has_reason(reasons, said.subject())
+    }
+  }
+}
+
+// These are reasons for groups that run out within the first `count` statements, in that order.
+spec fn Groups.are_reasons_so_far(
+  self,
+  reasons: [List<Statement<K, L>>],
+  label: L,
+  count: Int,
+) -> Bool {
+  opaque  // Most proofs don't need this, and it slows them down.
+  (every reason in reasons {
+    @is_reason_to_keep(reason, label)
+      and @runs_out(reason[0].subject(), label, count)
+      and @may_only_take(reason[0].subject(), label)
+  })
+    and every later in 0..reasons.size {
+      every at in 0..later {
+        @runs_out_sooner(reasons[at][0].subject(), reasons[later][0].subject(), label)
+      }
+    }
+}
+
+proof fn reasons_stay<K: Key + Copy + Owned, L: Key + Copy + Owned>(
+  groups: Groups<K, L>,
+  reasons: [List<Statement<K, L>>],
+  label: L,
+  count: Int,
+) {
+  require groups.are_reasons_so_far(reasons, label, count)
+  claim groups.are_reasons_so_far(reasons, label, count + 1)
+
+  prove every key: K {
+    if groups.runs_out(key, label, count) { groups.runs_out(key, label, count + 1) }
+  }
+}
+
+// The statement with this number is the one that the part refused.
+proof fn originals_are_a_reason<K: Key + Copy + Owned, L: Key + Copy + Owned>(
+  groups: Groups<K, L>,
+  part: Groups<K, L>,
+  origins: Origins,
+  cited: Cited,
+  reason: [Statement<K, L>],
+  label: L,
+  number: Size,
+) {
+  require number < groups.statements.size and groups.are_origins(origins, part, label, number)
+
+  spec refused = groups.statements[number]
+
+  require refused.struck(label) is some(left)
+    and left is not :different(_, _)
+    and part.rules_out(cited, left)
+    and part.are_about(cited, left.keys())
+  require reason.has(refused) and every at in cited { reason.has(groups.statements[origins[at]]) }
+  require every said in reason {
+    said == refused or any at in cited { said == groups.statements[origins[at]] }
+  }
+
+  claim groups.is_reason_to_keep(reason, label)
+    and groups.are_together(reason[0].subject(), refused.subject())
+  claim groups.runs_out(reason[0].subject(), label, number + 1)
+
+  statements_stay_true(groups)
+  prove groups.are_left(part.statements, label)
+  joins_nothing_new(groups, part)
+  prove if refused.struck(label) is some(statement) {
+    every key in statement.keys() { groups.are_together(key, refused.subject()) }
+  }
+
+  prove every at in cited {
+    groups.are_together(part.statements[at].subject(), refused.subject())
+  }
+
+  prove every at in cited {
+    groups.statements[origins[at]].subject() == part.statements[at].subject()
+  }
+
+  prove every said in reason { groups.are_together(said.subject(), refused.subject()) }
+  prove every said in reason { groups.statements[..number + 1].has(said) }
+  prove not can_do_without(reason, label)
+}
+
+proof fn the_rest_have_labels<K: Key + Copy + Owned, L: Key + Copy + Owned>(
+  groups: Groups<K, L>,
+  part: Groups<K, L>,
+  reasons: [List<Statement<K, L>>],
+  label: L,
+  count: Int,
+) {
+  require groups.has_the_rest(part, reasons, label, count)
+  claim every key: K {
+    groups.has_reason(reasons, key) or not groups.runs_out(key, label, count)
+  }
+
+  some_of_them_can_stand(part, part.statements)
+}
+
+proof fn one_more_reason<K: Key + Copy + Owned, L: Key + Copy + Owned>(
+  groups: Groups<K, L>,
+  part: Groups<K, L>,
+  reasons: [List<Statement<K, L>>],
+  reason: List<Statement<K, L>>,
+  label: L,
+  count: Int,
+) {
+  require groups.are_reasons_so_far(reasons, label, count)
+    and groups.has_the_rest(part, reasons, label, count)
+  require groups.is_reason_to_keep(reason, label)
+
+  spec key = reason[0].subject()
+
+  require groups.runs_out(key, label, count + 1)
+    and groups.may_only_take(key, label)
+    and not groups.has_reason(reasons, key)
+
+  claim groups.are_reasons_so_far(reasons + [reason], label, count + 1)
+  claim every other: K {
+    groups.has_reason(reasons + [reason], other)
+      == (groups.has_reason(reasons, other) or groups.are_together(key, other))
+  }
+
+  reasons_stay(groups, reasons, label, count)
+  the_rest_have_labels(groups, part, reasons, label, count)
+  prove every earlier in reasons { groups.runs_out_sooner(earlier[0].subject(), key, label) }
+}
+
+proof fn no_group_is_left_out<K: Key + Copy + Owned, L: Key + Copy + Owned>(
+  groups: Groups<K, L>,
+  part: Groups<K, L>,
+  reasons: [List<Statement<K, L>>],
+  label: L,
+) {
+  spec count = groups.statements.size
+
+  require groups.are_reasons_so_far(reasons, label, count)
+    and groups.has_the_rest(part, reasons, label, count)
+
+  claim every key: K {
+    groups.runs_out(key, label, count) == groups.has_reason(reasons, key)
+  }
+
+  the_rest_have_labels(groups, part, reasons, label, count)
+  prove every a: K, b: K {
+    if groups.are_together(a, b) and groups.runs_out(a, label, count) {
+      groups.runs_out(b, label, count)
+    }
+  }
 }

@@ -65,6 +65,17 @@ spec fn Groups.has_numbers(self, cited: Cited) -> Bool {
   every number in cited { number < @statements.size }
 }
 
+// Each cited statement is about the group of one of these keys.
+spec fn Groups.are_about(self, cited: Cited, keys: [K]) -> Bool {
+  every number in cited {
+    any key in keys { @is_about(number, key) }
+  }
+}
+
+spec fn Groups.is_about(self, number: Size, key: K) -> Bool {
+  number < @statements.size and @are_together(@statements[number].subject(), key)
+}
+
 spec fn Groups.omits(self, number: Size, label: L) -> Bool {
   number < @statements.size and @statements[number] is :one_of(_, labels) and not labels.has(label)
 }
