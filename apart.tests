@@ -25,6 +25,23 @@ test "groups and their members are listed oldest first" {
   expect groups.members(1) == [5, 3, 1]
 }
 
+test "a copy that's made from the keys and the statements keeps each key's age" {
+  var groups = Groups<Text, Text>.new(), restored = Groups<Text, Text>.new()
+  for key in ["a", "b", "c"] { groups.add(key) }
+  groups.merge("a", "c")
+  groups.add("a")
+  expect groups.separate("z", "z") fails _
+
+  for key in groups.all().flat_map(keys => keys) { restored.add(key) }
+  for statement in groups.statements { restored.record(statement) }
+  var both = [groups, restored]
+  for edit book in both {
+    _ = book.take_back([:same("a", "c")])
+    book.merge("b", "c")
+    expect book.all() == [["a"], ["b", "c"]] and book.undecided() == [("a", "b")]
+  }
+}
+
 test "sameness is explained by the merges that lead from one key to the other" {
   var groups = Groups<Text, Text>.new()
   groups.merge("c", "d")
