@@ -205,17 +205,26 @@ fn record_in_both(edit groups: Groups<Int, Int>, edit model: Model, statement: S
   for key in keys_of(statement) { expect_key_agrees(groups, model, key) }
 }
 
+fn made_of(keys: [Int], said: [Said]) -> Groups<Int, Int> {
+  var groups = Groups<Int, Int>.new()
+  for key in keys { groups.add(key) }
+  for statement in said { groups.record(statement) }
+  groups
+}
+
 // Compares the answers that the model leaves open too, such as which reason is given.
-fn expect_same_as_new(groups: Groups<Int, Int>, model: Model) {
-  var fresh = Groups<Int, Int>.new()
-  for key in model.known { fresh.add(key) }
-  for statement in model.said { fresh.record(statement) }
-  expect groups.statements == model.said and groups.all() == model.all()
-  expect groups.undecided() == fresh.undecided()
-  for a in model.known {
-    expect groups.permitted(a)?.keys() == fresh.permitted(a)?.keys()
-    for b in model.known { expect groups.explain(a, b) == fresh.explain(a, b) }
+fn expect_same_answers(groups: Groups<Int, Int>, other: Groups<Int, Int>, keys: [Int]) {
+  expect groups.statements == other.statements and groups.all() == other.all()
+  expect groups.undecided() == other.undecided()
+  for a in keys {
+    expect groups.permitted(a)?.keys() == other.permitted(a)?.keys()
+    for b in keys { expect groups.explain(a, b) == other.explain(a, b) }
   }
+}
+
+fn expect_same_as_new(groups: Groups<Int, Int>, model: Model) {
+  expect groups.statements == model.said and groups.all() == model.all()
+  expect_same_answers(groups, made_of(model.known, model.said), model.known)
 }
 
 fn take_back_in_both(edit groups: Groups<Int, Int>, edit model: Model, listed: [Said]) {
@@ -345,23 +354,24 @@ fn retire_in_both(edit groups: Groups<Int, Int>, edit model: Model, label: Int) 
   expect_same_as_new(groups, model)
 }
 
-fn expect_agreement(calls: [Call], key_count: Int) {
-  var groups = Groups<Int, Int>.new(), model = Model {}
-  for call in calls {
-    match call {
-      :record(statement) => record_in_both(edit groups, edit model, statement)
-      :take_back(picks) => take_back_in_both(edit groups, edit model, model.pick(picks))
-      :overrule(statement, picks) =>
-        overrule_in_both(edit groups, edit model, statement, model.pick(picks))
-      :retire(label) => retire_in_both(edit groups, edit model, label)
-      :add(key) => {
-        groups.add(key)
-        model.known.push_unique(key)
-        expect_key_agrees(groups, model, key)
-      }
+fn call_both(edit groups: Groups<Int, Int>, edit model: Model, call: Call) {
+  match call {
+    :record(statement) => record_in_both(edit groups, edit model, statement)
+    :take_back(picks) => take_back_in_both(edit groups, edit model, model.pick(picks))
+    :overrule(statement, picks) =>
+      overrule_in_both(edit groups, edit model, statement, model.pick(picks))
+    :retire(label) => retire_in_both(edit groups, edit model, label)
+    :add(key) => {
+      groups.add(key)
+      model.known.push_unique(key)
+      expect_key_agrees(groups, model, key)
     }
   }
+}
 
+fn expect_agreement(calls: [Call], key_count: Int) {
+  var groups = Groups<Int, Int>.new(), model = Model {}
+  for call in calls { call_both(edit groups, edit model, call) }
   expect_lists_agree(groups, model)
 
   // The last key is one that no call names.
@@ -456,21 +466,38 @@ test "reviews with corrections agree with the model" {
 }
 
 // There are many restrictions, so that a group is often down to the label that's being retired.
+fn drawn_call(edit rng: random.Rng, key_count: Int) -> Call {
+  labels = List.filled_by(1 + rng.below(label_count), _ => rng.below(label_count))
+  match rng.below(12) {
+    0 => :take_back(drawn_picks(edit rng, key_count))
+    1 => :overrule(drawn_statement(edit rng, key_count), drawn_picks(edit rng, key_count))
+    2..=3 => :retire(rng.below(label_count))
+    4..=7 => :record(:one_of(rng.below(key_count), labels))
+    else => :record(drawn_statement(edit rng, key_count))
+  }
+}
+
 test "reviews that retire labels agree with the model" {
   key_count = each(3, 8, 14)
-  var rng = random.new(each(0..30)), calls = List<Call>()
-  for _ in 0..60 {
-    labels = List.filled_by(1 + rng.below(label_count), _ => rng.below(label_count))
-    calls.push(match rng.below(12) {
-      0 => :take_back(drawn_picks(edit rng, key_count))
-      1 => :overrule(drawn_statement(edit rng, key_count), drawn_picks(edit rng, key_count))
-      2..=3 => :retire(rng.below(label_count))
-      4..=7 => :record(:one_of(rng.below(key_count), labels))
-      else => :record(drawn_statement(edit rng, key_count))
-    })
+  var rng = random.new(each(0..30))
+  expect_agreement(List.filled_by(60, _ => drawn_call(edit rng, key_count)), key_count)
+}
+
+test "a copy that's made at any point answers as the original does, also after the same calls" {
+  key_count = each(3, 8, 14)
+  var rng = random.new(each(0..10)), groups = Groups<Int, Int>.new(), model = Model {}
+  for _ in 0..rng.below(40) {
+    call_both(edit groups, edit model, drawn_call(edit rng, key_count))
   }
 
-  expect_agreement(calls, key_count)
+  var restored = made_of(groups.all().flat_map(keys => keys), groups.statements)
+  var its_model = copy model
+  for _ in 0..15 {
+    expect_same_answers(restored, groups, model.known)
+    call = drawn_call(edit rng, key_count)
+    call_both(edit groups, edit model, call)
+    call_both(edit restored, edit its_model, call)
+  }
 }
 
 // Every restriction names the label, so several groups often need it, and some in several ways.
