@@ -24,6 +24,8 @@ None.
    stands, and every key is still known, with its age.
 10. When retiring fails because groups need the label, it gives a sufficient reason for each of
     those groups once, and for no other.
+11. A new collection that's given the listed keys and then the standing statements, each in order,
+    answers as the original does, also after the same later calls.
 
 ## Other rules
 - A key that was never mentioned can be asked about. It's the same as itself, undecided against

@@ -72,12 +72,17 @@ Keys and labels can be of any type that a Map can have as a key, and that owns i
 | `permits(key, label)` | Says whether a key's group may take a label. |
 | `permitted(key)` | Returns the Set of its labels, or none if it may take any. |
 | `members(key)`, `all()` | List the keys of one group, or of every group, oldest first. |
+| `keys()` | Lists every known key once, oldest first. |
 | `statements` | Holds every statement that stands, in order. |
 
 A refused statement fails with a `Refusal`. That has the `statement`, the kind of `conflict`, and in
 `because` the earlier statements that it contradicts. Statements and failures print in plain words.
 
 A label is a kind, and not a name, so two different groups may take the same one.
+
+To restore a review, save `keys()` and `statements`. Then `add` the keys to a new collection and
+`record` the statements, each in order. The copy answers as the original does, also after the same
+later calls.
 
 ## Corrections
 Merges match if they name the same two keys, in either order, and so do separations. Restrictions
@@ -165,6 +170,7 @@ Every call in the table ends, and doesn't panic, as long as there's memory for i
   n, it returns just the first n.
 - `members` lists exactly the keys of a key's group. `all` lists each group of known keys once, with
   exactly its keys. Both put the oldest first, and repeat no key.
+- `keys` lists exactly the known keys, each once, oldest first.
 
 ### Correcting
 - `take_back` removes exactly the statements that match, and keeps the rest in order. It fails
@@ -195,12 +201,18 @@ Every call in the table ends, and doesn't panic, as long as there's memory for i
 The groups, their labels, the answers of `classify` and what's refused are the same as in a new
 collection with the same keys and standing statements.
 
+### Restoring
+A new collection accepts the listed keys and then the standing statements. It then has the same keys
+with the same ages, and the same statements. So its groups, their labels, the answers of `classify`
+and what's refused are the same too.
+
 ## What's only tested
 These are compared with a slow model of the spec, or checked by examples and large inputs:
 - No cited statement can be left out. A different and shorter reason may still exist.
 - Which reason is given when there are several, and the order of its statements. For a group that's
   stuck in several ways, `retire` gives the first that arises. After a correction or `retire`, the
   reasons and the order of a `permitted` Set are those that a new collection would give.
+- A restored copy gives the same reasons as its original, and stays like it after later calls.
 - When one statement makes two keys known, the first counts as the older.
 - How statements and failures print.
 - The speed, for the shapes of input in [test/](test). They'd show a step that had become quadratic

@@ -11,6 +11,7 @@ part trial
 part wording
 part proofs/forms
 part proofs/rebuilding
+part proofs/restoring
 part proofs/striking
 part proofs/tables
 part proofs/trials
@@ -456,6 +457,17 @@ pub fn Groups.permits(self, key: K, label: L) -> Bool {
 
   root = @root(key) else return true
   @labels.permits(root, label)
+}
+
+// Returns every known key, oldest first. To make a true copy, add these to a new collection and
+// then record `statements`, each in order.
+pub fn Groups.keys(self) -> List<K> {
+  claim never panics
+  claim terminates
+  claim every key: K { result.has(key) == @knows(key) }
+  claim @are_oldest_first(result)
+
+  @keys.keys()
 }
 
 // Returns the keys in a key's group, oldest first.

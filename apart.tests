@@ -27,17 +27,20 @@ test "groups and their members are listed oldest first" {
 
 test "a copy that's made from the keys and the statements keeps each key's age" {
   var groups = Groups<Text, Text>.new(), restored = Groups<Text, Text>.new()
+  expect groups.keys().is_empty()
   for key in ["a", "b", "c"] { groups.add(key) }
   groups.merge("a", "c")
   groups.add("a")
   expect groups.separate("z", "z") fails _
+  expect groups.keys() == ["a", "b", "c"]
 
-  for key in groups.all().flat_map(keys => keys) { restored.add(key) }
+  for key in groups.keys() { restored.add(key) }
   for statement in groups.statements { restored.record(statement) }
   var both = [groups, restored]
   for edit book in both {
     _ = book.take_back([:same("a", "c")])
     book.merge("b", "c")
+    expect book.keys() == ["a", "b", "c"]
     expect book.all() == [["a"], ["b", "c"]] and book.undecided() == [("a", "b")]
   }
 }

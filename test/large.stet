@@ -20,6 +20,7 @@ fn long_chain() {
   verify("a far separation", groups.explain(0, -1 - size).size == size + 1)
   verify("the members", groups.members(0).size == size + 1)
   verify("the groups", groups.all().size == size + 2)
+  verify("the keys", groups.keys().size == 2 * (size + 1))
 
   for key in 0..size {
     verify("a short reason in a large group", groups.explain(key, key + 1).size == 1)

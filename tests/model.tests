@@ -183,7 +183,7 @@ fn expect_key_agrees(groups: Groups<Int, Int>, model: Model, key: Int) {
 fn expect_lists_agree(groups: Groups<Int, Int>, model: Model) {
   pairs = model.undecided()
   expect groups.statements == model.said and groups.all() == model.all()
-  expect groups.undecided() == pairs
+  expect groups.keys() == model.known and groups.undecided() == pairs
   for limit in 0..=pairs.size + 1 {
     expect groups.undecided(limit: limit) == pairs.first_items(limit)
   }
@@ -213,9 +213,10 @@ fn made_of(keys: [Int], said: [Said]) -> Groups<Int, Int> {
 }
 
 // Compares the answers that the model leaves open too, such as which reason is given.
-fn expect_same_answers(groups: Groups<Int, Int>, other: Groups<Int, Int>, keys: [Int]) {
+fn expect_same_answers(groups: Groups<Int, Int>, other: Groups<Int, Int>) {
+  keys = groups.keys()
   expect groups.statements == other.statements and groups.all() == other.all()
-  expect groups.undecided() == other.undecided()
+  expect keys == other.keys() and groups.undecided() == other.undecided()
   for a in keys {
     expect groups.permitted(a)?.keys() == other.permitted(a)?.keys()
     for b in keys { expect groups.explain(a, b) == other.explain(a, b) }
@@ -224,7 +225,7 @@ fn expect_same_answers(groups: Groups<Int, Int>, other: Groups<Int, Int>, keys: 
 
 fn expect_same_as_new(groups: Groups<Int, Int>, model: Model) {
   expect groups.statements == model.said and groups.all() == model.all()
-  expect_same_answers(groups, made_of(model.known, model.said), model.known)
+  expect_same_answers(groups, made_of(model.known, model.said))
 }
 
 fn take_back_in_both(edit groups: Groups<Int, Int>, edit model: Model, listed: [Said]) {
@@ -490,10 +491,10 @@ test "a copy that's made at any point answers as the original does, also after t
     call_both(edit groups, edit model, drawn_call(edit rng, key_count))
   }
 
-  var restored = made_of(groups.all().flat_map(keys => keys), groups.statements)
+  var restored = made_of(groups.keys(), groups.statements)
   var its_model = copy model
   for _ in 0..15 {
-    expect_same_answers(restored, groups, model.known)
+    expect_same_answers(restored, groups)
     call = drawn_call(edit rng, key_count)
     call_both(edit groups, edit model, call)
     call_both(edit restored, edit its_model, call)
