@@ -77,6 +77,8 @@ Keys and labels can be of any type that a Map can have as a key, and that owns i
 
 A refused statement fails with a `Refusal`. That has the `statement`, the kind of `conflict`, and in
 `because` the earlier statements that it contradicts. Statements and failures print in plain words.
+A label that's empty, or has a comma, a square bracket or a double quote, prints in double quotes,
+with a backslash before each double quote or backslash inside: `a is one of ["x, y", z]`.
 
 A label is a kind, and not a name, so two different groups may take the same one.
 
