@@ -74,13 +74,7 @@ pub fn Union.add(edit self, number: Number) {
 pub fn Union.add_all(edit self, set: PackedSet) {
   claim every number: Size { @has(number) == ((old self).has(number) or set.has(number)) }
 
-  for done, block in set.blocks {
-    invariant every number: Size {
-      @has(number) == ((old self).has(number) or any at in 0..done { set.blocks[at].has(number) })
-    }
-
-    @add_block(block)
-  }
+  for block in set.blocks { @add_block(block) }
 }
 
 fn Union.add_block(edit self, block: Block) {
@@ -105,7 +99,6 @@ pub fn Union.drain(edit self) -> List<Size> {
   @used.sort()
   @used.dedup()
   for done, position in @used {
-    invariant are_ascending(numbers)
     invariant every number: Size {
       numbers.has(number)
         == ((old self).has(number) and (done == @used.size or number / 64 < @used[done]))
@@ -138,7 +131,6 @@ fn Block.unpack(self, edit numbers: List<Size>) {
   spec var from: Int = 0
   while bits != 0 {
     decreases bits
-    invariant 0 <= from <= 64
     invariant every bit in 0..64 { has_bit(bits, bit) == (bit >= from and has_bit(@bits, bit)) }
     invariant are_ascending(numbers) and every number in numbers { number < 64 * @position + from }
     invariant every number: Size {

@@ -144,10 +144,6 @@ proof fn reasons_stay<K: Key + Copy + Owned, L: Key + Copy + Owned>(
 ) {
   require groups.are_reasons_so_far(reasons, label, count)
   claim groups.are_reasons_so_far(reasons, label, count + 1)
-
-  prove every key: K {
-    if groups.runs_out(key, label, count) { groups.runs_out(key, label, count + 1) }
-  }
 }
 
 // The statement with this number is the one that the part refused.
@@ -177,21 +173,8 @@ proof fn originals_are_a_reason<K: Key + Copy + Owned, L: Key + Copy + Owned>(
     and groups.are_together(reason[0].subject(), refused.subject())
   claim groups.runs_out(reason[0].subject(), label, number + 1)
 
-  statements_stay_true(groups)
   prove groups.are_left(part.statements, label)
   joins_nothing_new(groups, part)
-  prove if refused.struck(label) is some(statement) {
-    every key in statement.keys() { groups.are_together(key, refused.subject()) }
-  }
-
-  prove every at in cited {
-    groups.are_together(part.statements[at].subject(), refused.subject())
-  }
-
-  prove every at in cited {
-    groups.statements[origins[at]].subject() == part.statements[at].subject()
-  }
-
   prove every said in reason { groups.are_together(said.subject(), refused.subject()) }
   prove every said in reason { groups.statements[..number + 1].has(said) }
   prove not can_do_without(reason, label)
@@ -238,7 +221,6 @@ proof fn one_more_reason<K: Key + Copy + Owned, L: Key + Copy + Owned>(
 
   reasons_stay(groups, reasons, label, count)
   the_rest_have_labels(groups, part, reasons, label, count)
-  prove every earlier in reasons { groups.runs_out_sooner(earlier[0].subject(), key, label) }
 }
 
 proof fn no_group_is_left_out<K: Key + Copy + Owned, L: Key + Copy + Owned>(
@@ -257,9 +239,4 @@ proof fn no_group_is_left_out<K: Key + Copy + Owned, L: Key + Copy + Owned>(
   }
 
   the_rest_have_labels(groups, part, reasons, label, count)
-  prove every a: K, b: K {
-    if groups.are_together(a, b) and groups.runs_out(a, label, count) {
-      groups.runs_out(b, label, count)
-    }
-  }
 }
