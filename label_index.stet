@@ -95,6 +95,7 @@ pub fn LabelIndex.candidates(edit self, labels: read Set<L>?) -> List<Size> {
     @found.add(group)
   }
 
+  // Only the smaller side is visited, so a search is quick while little has been filed.
   if wanted.size <= @by_label.size {
     for label in wanted {
       invariant every group: Number {

@@ -2,6 +2,7 @@
 
 import masks
 
+// The blocks are in ascending order, so that a number finds its word whenever it's added.
 pub type PackedSet { blocks: List<Block> = [] }
 
 // Bit n stands for the number 64 * position + n.
@@ -26,15 +27,14 @@ pub fn PackedSet.new() -> PackedSet {
   PackedSet {}
 }
 
-// Numbers pack best if they're added in ascending order.
 pub fn PackedSet.add(edit self, number: Number) {
   claim every other: Size { @has(other) == ((old self).has(other) or other == number) }
 
   block = Block.of(number)
-  if edit @blocks.last() is some(last) and last.position == block.position {
-    last.bits |= block.bits
-  } else {
-    @blocks.push(block)
+  match @blocks.find_last_where(it => it.position <= block.position) {
+    some(at) if @blocks[at].position == block.position => @blocks[at].bits |= block.bits
+    some(at) => @blocks.insert(at + 1, block)
+    none => @blocks.insert(0, block)
   }
 }
 

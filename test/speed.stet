@@ -168,6 +168,15 @@ fn every_label_shared() {
   })
 }
 
+// The keys share most of their labels, on lists of many lengths. The shorter lists are filed
+// first, so the index gets the keys out of order.
+fn ragged_lists(edit rng: random.Rng) {
+  statements: List<Said> =
+    List.filled_by(3_000, key => :one_of(key, span(rng.below(20), 500 + rng.below(1_500))))
+  (groups, recording) = recorded(statements)
+  verify_listing("listing ragged lists", groups, recording, pairs_where(3_000, (_, _) => true))
+}
+
 // How the keys' labels overlap.
 type Layout =
   | districts  // Keys in one place have the same labels, and others share none.
@@ -456,6 +465,7 @@ fn main() {
   sliding_years()
   no_label_shared()
   every_label_shared()
+  ragged_lists(edit rng)
   first_question()
   one_at_a_time()
   far_restrictions()
