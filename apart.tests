@@ -78,7 +78,7 @@ test "a separation survives merges on both sides" {
   expect groups.classify("a", "d") == :different
   expect groups.explain("a", "d") == because
   expect groups.explain("d", "a") == because.reversed()
-  expect groups.refusal_of(:same("a", "d"))
+  expect groups.expect_refusal(:same("a", "d"))
     == Refusal { statement: :same("a", "d"), conflict: :separated, because }
 }
 
@@ -104,14 +104,14 @@ test "a group can't be split" {
   var groups = Groups<Text, Text>.new()
   groups.merge("a", "b")
   groups.merge("b", "c")
-  refusal = groups.refusal_of(:different("a", "c"))
+  refusal = groups.expect_refusal(:different("a", "c"))
   expect refusal.conflict == :already_same
   expect refusal.because == [:same("a", "b"), :same("b", "c")]
 }
 
 test "a key can't differ from itself, and saying so doesn't make it known" {
   var groups = Groups<Text, Text>.new()
-  expect groups.refusal_of(:different("a", "a")).because.is_empty()
+  expect groups.expect_refusal(:different("a", "a")).because.is_empty()
   expect groups.all().is_empty()
 }
 
@@ -133,7 +133,7 @@ test "groups with no label in common are different, though each two restrictions
   groups.restrict("c", ["blue", "red"])
   groups.merge("a", "b")
   expect groups.classify("a", "c") == :different
-  refusal = groups.refusal_of(:same("a", "c"))
+  refusal = groups.expect_refusal(:same("a", "c"))
   expect refusal.conflict == :no_label_left
   expect refusal.because == groups.explain("a", "c")
   expect Set.of(refusal.because) == Set.of(groups.statements)
@@ -143,11 +143,11 @@ test "a restriction has to leave a label" {
   var groups = Groups<Text, Text>.new()
   groups.restrict("a", ["red"])
   groups.merge("a", "b")
-  refusal = groups.refusal_of(:one_of("b", ["green", "blue"]))
+  refusal = groups.expect_refusal(:one_of("b", ["green", "blue"]))
   expect refusal.conflict == :no_label_left
   expect refusal.because == [:same("a", "b"), :one_of("a", ["red"])]
-  expect groups.refusal_of(:one_of("a", [])).because.is_empty()
-  expect groups.refusal_of(:one_of("unknown", [])).because.is_empty()
+  expect groups.expect_refusal(:one_of("a", [])).because.is_empty()
+  expect groups.expect_refusal(:one_of("unknown", [])).because.is_empty()
 }
 
 test "a restriction that the others make needless isn't cited" {
@@ -210,13 +210,13 @@ test "a refusal prints with its reasons" {
   groups.merge(1, 2)
   groups.separate(2, 3)
   groups.restrict(1, ["red", "blue"])
-  expect "{groups.refusal_of(:same(1, 3))}"
+  expect "{groups.expect_refusal(:same(1, 3))}"
     == "can't accept that 1 is the same as 3, as it would join keys that are separated: "
       + "1 is the same as 2; 2 is different from 3"
-  expect "{groups.refusal_of(:one_of(1, ["pink"]))}"
+  expect "{groups.expect_refusal(:one_of(1, ["pink"]))}"
     == "can't accept that 1 is one of [pink], as it would leave no permitted label: "
       + "1 is one of [red, blue]"
-  expect "{groups.refusal_of(:different(4, 4))}"
+  expect "{groups.expect_refusal(:different(4, 4))}"
     == "can't accept that 4 is different from 4, as it would split a group"
 }
 
@@ -227,11 +227,11 @@ test "records work as keys and labels" {
   var groups = Groups<Opaque, Opaque>.new()
   groups.restrict(Opaque { id: 1 }, [Opaque { id: 8 }])
   groups.restrict(Opaque { id: 2 }, [Opaque { id: 9 }])
-  expect groups.refusal_of(:same(Opaque { id: 1 }, Opaque { id: 2 })).because.size == 2
+  expect groups.expect_refusal(:same(Opaque { id: 1 }, Opaque { id: 2 })).because.size == 2
 }
 
-// Expects a statement to be refused, with nothing changed.
-fn Groups.refusal_of(edit self, statement: Statement<K, L>) -> Refusal<K, L> {
+// Expects a statement to be refused, with nothing changed, and returns the refusal.
+fn Groups.expect_refusal(edit self, statement: Statement<K, L>) -> Refusal<K, L> {
   before = copy self
   @record(statement) catch refusal {
     expect @statements == before.statements and @all() == before.all()

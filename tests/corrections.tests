@@ -1,14 +1,6 @@
 // Examples of taking back and overruling. Each call has to agree with its preview.
-import ../apart { Conflict, Groups, Refusal, Report, Statement, Unmatched }
-
-type Book = Groups<Text, Text>
-type Said = Statement<Text, Text>
-
-fn recorded(statements: [Said]) -> Book {
-  var groups = Book.new()
-  for statement in statements { groups.record(statement) }
-  groups
-}
+import ../apart { Conflict, Refusal, Report, Unmatched }
+import ./helpers { Book, Said, recorded }
 
 fn take_back(edit groups: Book, statements: [Said]) -> Report<Text, Text> {
   preview = groups.preview_take_back(statements)

@@ -154,7 +154,8 @@ fn expect_in_reading_order(statement: Said, because: [Said]) {
   }
 }
 
-fn refusal_of(edit groups: Groups<Int, Int>, statement: Said) -> Refusal<Int, Int>? {
+// Records a statement, or else returns its refusal.
+fn refusal_if_any(edit groups: Groups<Int, Int>, statement: Said) -> Refusal<Int, Int>? {
   groups.record(statement) catch refusal { return refusal }
   none
 }
@@ -191,7 +192,7 @@ fn expect_lists_agree(groups: Groups<Int, Int>, model: Model) {
 
 fn record_in_both(edit groups: Groups<Int, Int>, edit model: Model, statement: Said) {
   before = copy groups
-  refusal = refusal_of(edit groups, statement)
+  refusal = refusal_if_any(edit groups, statement)
   expect refusal?.conflict == conflict(model.said, statement)
   if refusal is some(refused) {
     expect refused.statement == statement
@@ -531,7 +532,7 @@ test "in a large review, the pairs that are listed are those that are undecided"
     labels = List.filled_by(1 + rng.below(most_labels), _ => rng.below(pool))
     if rng.below(20) == 0 { groups.add(key) } else { groups.restrict(key, labels) }
     other = rng.below(key + 1)
-    _ = refusal_of(
+    _ = refusal_if_any(
       edit groups,
       if rng.below(4) == 0 { :same(key, other) } else { :different(key, other) },
     )

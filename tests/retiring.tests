@@ -1,14 +1,6 @@
 // Examples of retiring a label.
-import ../apart { Groups, NeededLabel, Refusal, Statement, Unmatched, UnusedLabel }
-
-type Book = Groups<Text, Text>
-type Said = Statement<Text, Text>
-
-fn recorded(statements: [Said]) -> Book {
-  var groups = Book.new()
-  for statement in statements { groups.record(statement) }
-  groups
-}
+import ../apart { NeededLabel, Refusal, Statement, Unmatched, UnusedLabel }
+import ./helpers { Book, Said, recorded }
 
 fn may_only_be(groups: Book, key: Text, label: Text) -> Bool {
   groups.permitted(key)?.keys() == [label]

@@ -1,7 +1,6 @@
 // How labels print.
-import ../apart { Groups, NeededLabel, Refusal, Statement, Unmatched, UnusedLabel }
-
-type Said = Statement<Text, Text>
+import ../apart { NeededLabel, Refusal, Statement, Unmatched, UnusedLabel }
+import ./helpers { Book, Said }
 
 fn printed_failure<E: Shown>(work: fn() fails E) -> Text {
   work() catch failure { return "{failure}" }
@@ -9,7 +8,7 @@ fn printed_failure<E: Shown>(work: fn() fails E) -> Text {
 }
 
 test "a label with a comma doesn't read as two" {
-  var groups = Groups<Text, Text>.new()
+  var groups = Book.new()
   groups.restrict("a", ["x, y"])
   expect printed_failure(() => groups.restrict("a", ["x", "y"]))
     == `can't accept that a is one of [x, y], as it would leave no permitted label: `
