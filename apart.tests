@@ -205,19 +205,14 @@ test "a reviewer who takes one pair at a time isn't asked what follows" {
   expect groups.all().size == 2
 }
 
-test "a refusal prints with its reasons" {
+test "a statement of any kind leaves the tables as they were if it's refused" {
   var groups = Groups<Int, Text>.new()
   groups.merge(1, 2)
   groups.separate(2, 3)
   groups.restrict(1, ["red", "blue"])
-  expect "{groups.expect_refusal(:same(1, 3))}"
-    == "can't accept that 1 is the same as 3, as it would join keys that are separated: "
-      + "1 is the same as 2; 2 is different from 3"
-  expect "{groups.expect_refusal(:one_of(1, ["pink"]))}"
-    == "can't accept that 1 is one of [pink], as it would leave no permitted label: "
-      + "1 is one of [red, blue]"
-  expect "{groups.expect_refusal(:different(4, 4))}"
-    == "can't accept that 4 is different from 4, as it would split a group"
+  expect groups.expect_refusal(:same(1, 3)).conflict == :separated
+  expect groups.expect_refusal(:one_of(1, ["pink"])).conflict == :no_label_left
+  expect groups.expect_refusal(:different(4, 4)).conflict == :already_same
 }
 
 // Keys and labels needn't be printable.

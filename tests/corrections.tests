@@ -122,11 +122,6 @@ test "groups that fell apart come in order of their oldest keys, and not of thei
     == [[["a", "c"], ["b"]], [["x"], ["y"]]]
 }
 
-test "a failure to take back prints in plain words" {
-  expect "{Unmatched<Int, Text> { statement: :same(1, 2) }}"
-    == "can't take back that 1 is the same as 2, as no such statement stands"
-}
-
 fn ring() -> Book {
   recorded([:same("a", "b"), :same("c", "d"), :same("b", "c"), :same("a", "d"), :same("d", "e")])
 }

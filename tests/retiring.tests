@@ -1,5 +1,5 @@
 // Examples of retiring a label.
-import ../apart { NeededLabel, Refusal, Statement, Unmatched, UnusedLabel }
+import ../apart { NeededLabel, Refusal, Unmatched, UnusedLabel }
 import ./helpers { Book, Said, recorded }
 
 fn may_only_be(groups: Book, key: Text, label: Text) -> Bool {
@@ -122,11 +122,6 @@ test "of several groups that need a label, the one that runs out first is cited 
   expect_needed(edit groups, "charity", [[made[1], made[2]], [made[0], made[3]]])
 }
 
-fn failure_to_retire(edit groups: Book, label: Text) -> Text {
-  _ = groups.retire(label) catch failure { return "{failure}" }
-  panic("the label was retired")
-}
-
 test "one failure covers both of the groups that need a label" {
   var groups = recorded([
     :one_of("a", ["person", "charity"]),
@@ -141,10 +136,6 @@ test "one failure covers both of the groups that need a label" {
   ])
   made = copy groups.statements
   expect_needed(edit groups, "charity", [[made[2], made[3], made[4]], [made[0], made[1], made[5]]])
-  expect failure_to_retire(edit groups, "charity")
-    == "can't retire charity, as it would leave a group with no permitted label: "
-      + "c is one of [charity, trust]; d is one of [person, charity]; c is the same as d "
-      + "(and 1 more group)"
 
   _ = groups.take_back([:same("a", "b"), :same("c", "d")])
   _ = groups.retire("charity")
@@ -164,24 +155,7 @@ test "a group that's stuck in two ways gets one reason, and needs another try" {
   ]
   var groups = recorded(first + second + [:same("b", "c")])
   expect_needed(edit groups, "charity", [first])
-  expect failure_to_retire(edit groups, "charity").ends_with("; a is the same as b")
 
   _ = groups.take_back([:same("a", "b")])
   expect_needed(edit groups, "charity", [second])
-}
-
-test "a failure to retire prints in plain words" {
-  expect "{UnusedLabel<Text> { label: "persn" }}"
-    == "can't retire persn, as no standing restriction names it"
-
-  because: List<Statement<Text, Int>> = [:one_of("a", [0, 1]), :one_of("a", [0, 2])]
-  (count, ending) = each(
-    (1, ""),
-    (2, " (and 1 more group)"),
-    (3, " (and 2 more groups)"),
-    (10_000, " (and 9999 more groups)"),
-  )
-  expect "{NeededLabel<Text, Int> { label: 0, reasons: List.filled(count, because) }}"
-    == "can't retire 0, as it would leave a group with no permitted label: "
-      + "a is one of [0, 1]; a is one of [0, 2]{ending}"
 }

@@ -1,10 +1,65 @@
-// How labels print.
-import ../apart { NeededLabel, Refusal, Statement, Unmatched, UnusedLabel }
-import ./helpers { Book, Said }
+// How statements, failures and labels print.
+import ../apart { Groups, NeededLabel, Refusal, Statement, Unmatched, UnusedLabel }
+import ./helpers { Book, Said, recorded }
 
 fn printed_failure<E: Shown>(work: fn() fails E) -> Text {
   work() catch failure { return "{failure}" }
   panic("it didn't fail")
+}
+
+test "a refusal prints with its reasons" {
+  var groups = Groups<Int, Text>.new()
+  groups.merge(1, 2)
+  groups.separate(2, 3)
+  groups.restrict(1, ["red", "blue"])
+  expect printed_failure(() => groups.record(:same(1, 3)))
+    == "can't accept that 1 is the same as 3, as it would join keys that are separated: "
+      + "1 is the same as 2; 2 is different from 3"
+  expect printed_failure(() => groups.record(:one_of(1, ["pink"])))
+    == "can't accept that 1 is one of [pink], as it would leave no permitted label: "
+      + "1 is one of [red, blue]"
+  expect printed_failure(() => groups.record(:different(4, 4)))
+    == "can't accept that 4 is different from 4, as it would split a group"
+}
+
+test "a failure to take back prints in plain words" {
+  expect "{Unmatched<Int, Text> { statement: :same(1, 2) }}"
+    == "can't take back that 1 is the same as 2, as no such statement stands"
+}
+
+test "a failure to retire prints in plain words" {
+  expect "{UnusedLabel<Text> { label: "persn" }}"
+    == "can't retire persn, as no standing restriction names it"
+
+  because: List<Statement<Text, Int>> = [:one_of("a", [0, 1]), :one_of("a", [0, 2])]
+  (count, ending) = each(
+    (1, ""),
+    (2, " (and 1 more group)"),
+    (3, " (and 2 more groups)"),
+    (10_000, " (and 9999 more groups)"),
+  )
+  expect "{NeededLabel<Text, Int> { label: 0, reasons: List.filled(count, because) }}"
+    == "can't retire 0, as it would leave a group with no permitted label: "
+      + "a is one of [0, 1]; a is one of [0, 2]{ending}"
+}
+
+test "a failure to retire prints its first reason, and counts the other groups" {
+  var groups = recorded([
+    :one_of("a", ["person", "charity"]),
+    :one_of("b", ["charity", "company"]),
+    :one_of("c", ["charity", "trust"]),
+    :one_of("d", ["person", "charity"]),
+    :same("c", "d"),
+    :same("a", "b"),
+  ])
+  expect printed_failure(() => { _ = groups.retire("charity") })
+    == "can't retire charity, as it would leave a group with no permitted label: "
+      + "c is one of [charity, trust]; d is one of [person, charity]; c is the same as d "
+      + "(and 1 more group)"
+
+  // Now there's one group, though it's stuck in two ways.
+  groups.merge("b", "c")
+  expect printed_failure(() => { _ = groups.retire("charity") }).ends_with("; c is the same as d")
 }
 
 test "a label with a comma doesn't read as two" {
