@@ -192,6 +192,19 @@ test "each undecided pair of groups is listed once, by their oldest keys" {
   expect groups.undecided(limit: limit) == pairs.first_items(limit)
 }
 
+test "pairs come in order among more groups than one word of the label index holds" {
+  var groups = Groups<Text, Int>.new()
+  for n in 0..130 { groups.restrict("k{n}", [n % 65]) }
+  groups.add("z")
+  by_label: List<(Text, Text)> = List.filled_by(65, n => ("k{n}", "k{n + 65}"))
+  with_z: List<(Text, Text)> = List.filled_by(130, n => ("k{n}", "z"))
+  expect groups.undecided() == by_label + with_z
+  expect groups.undecided(limit: 66) == by_label + [("k0", "z")]
+  expect groups.undecided(limit: 0).is_empty()
+  groups.merge("z", "k64")
+  expect groups.undecided() == by_label
+}
+
 test "a reviewer who takes one pair at a time isn't asked what follows" {
   var groups = Groups<Int, Text>.new(), questions = 0
   for key in 0..30 { groups.add(key) }

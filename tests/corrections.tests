@@ -122,6 +122,36 @@ test "groups that fell apart come in order of their oldest keys, and not of thei
     == [[["a", "c"], ["b"]], [["x"], ["y"]]]
 }
 
+test "taking back a merge of a key with itself leaves the key known" {
+  var groups = recorded([:different("b", "a"), :same("c", "c")])
+  expect groups.keys() == ["b", "a", "c"] and groups.undecided() == [("b", "c"), ("a", "c")]
+  expect groups.explain("c", "c").is_empty()
+  expect take_back(edit groups, [:same("c", "c")])
+    == Report { removed: [:same("c", "c")], splits: [] }
+  expect groups.statements == [:different("b", "a")]
+  expect groups.keys() == ["b", "a", "c"] and groups.undecided() == [("b", "c"), ("a", "c")]
+}
+
+test "a separation is cited before clashing labels, which are cited once it's taken back" {
+  labels: List<Said> = [:one_of("a", ["person", "person", "trust"]), :one_of("b", ["company"])]
+  separation: Said = :different("b", "a")
+  var groups = recorded(labels + [separation])
+  expect groups.explain("a", "b") == [separation]
+  expect groups.merge("a", "b") fails Refusal {
+    statement: :same("a", "b"),
+    conflict: :separated,
+    because: [separation],
+  }
+
+  _ = take_back(edit groups, [:different("a", "b")])
+  expect groups.classify("a", "b") == :different
+  expect groups.merge("a", "b") fails Refusal {
+    statement: :same("a", "b"),
+    conflict: :no_label_left,
+    because: labels,
+  }
+}
+
 fn ring() -> Book {
   recorded([:same("a", "b"), :same("c", "d"), :same("b", "c"), :same("a", "d"), :same("d", "e")])
 }
@@ -209,4 +239,15 @@ test "a merge that overruled others is the newest, so it's the first to give way
   var groups = recorded([:same("a", "b"), :same("c", "d"), :different("c", "b"), :same("d", "e")])
   expect overrule(edit groups, :same("a", "d")).removed == [:same("c", "d")]
   expect overrule(edit groups, :different("b", "e")).removed == [:same("a", "d")]
+}
+
+test "overruling makes new keys known, but not in a preview or if it's refused" {
+  var groups = recorded([:same("a", "b")])
+  expect groups.preview_overrule(:different("y", "x")) == Report { removed: [], splits: [] }
+  expect groups.keys() == ["a", "b"]
+  expect overrule(edit groups, :different("y", "x")) == Report { removed: [], splits: [] }
+  expect groups.keys() == ["a", "b", "y", "x"]
+  expect_refused(edit groups, :different("z", "z"), :already_same, [])
+  expect groups.keys() == ["a", "b", "y", "x"]
+  expect groups.statements == [:same("a", "b"), :different("y", "x")]
 }

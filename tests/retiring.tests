@@ -159,3 +159,41 @@ test "a group that's stuck in two ways gets one reason, and needs another try" {
   _ = groups.take_back([:same("a", "b")])
   expect_needed(edit groups, "charity", [second])
 }
+
+test "a label can be retired once the merge that needs it is overruled" {
+  made: List<Said> = [
+    :one_of("a", ["person", "charity"]),
+    :one_of("b", ["charity", "company"]),
+    :same("a", "b"),
+  ]
+  var groups = recorded(made)
+  expect_needed(edit groups, "charity", [made])
+  expect groups.overrule(:different("a", "b")).removed == [:same("a", "b")]
+  _ = groups.retire("charity")
+  shortened: List<Said> = [:one_of("a", ["person"]), :one_of("b", ["company"])]
+  expect groups.statements == shortened + [:different("a", "b")]
+
+  _ = groups.take_back([:different("a", "b")])
+  expect groups.classify("a", "b") == :different and groups.explain("a", "b") == shortened
+  expect groups.undecided().is_empty()
+}
+
+test "a collection can be copied after overruling and retiring" {
+  var groups = Book.new(), restored = Book.new()
+  groups.add("d")
+  groups.restrict("a", ["person", "charity"])
+  groups.merge("a", "b")
+  groups.merge("b", "c")
+  groups.restrict("d", ["company", "charity"])
+  expect groups.overrule(:different("a", "c")).removed == [:same("b", "c")]
+  _ = groups.retire("charity")
+
+  for key in groups.keys() { restored.add(key) }
+  for statement in groups.statements { restored.record(statement) }
+  expect restored.keys() == ["d", "a", "b", "c"]
+  expect restored.statements
+    == [:one_of("a", ["person"]), :same("a", "b"), :one_of("d", ["company"]), :different("a", "c")]
+  expect restored.all() == [["d"], ["a", "b"], ["c"]] and restored.undecided() == [("d", "c")]
+  expect restored.explain("b", "d")
+    == [:same("a", "b"), :one_of("a", ["person"]), :one_of("d", ["company"])]
+}

@@ -72,6 +72,26 @@ test "a label with a comma doesn't read as two" {
     == `can't retire "p, q", as no standing restriction names it`
 }
 
+test "a label that three groups need is quoted throughout the failure" {
+  label: Text = "x,y"
+  made: List<Said> = [
+    :one_of("a", [label, "p"]),
+    :one_of("a", [label, "q"]),
+    :one_of("b", [label, "p"]),
+    :one_of("c", [label, "q"]),
+    :one_of("d", [label, "p"]),
+    :one_of("d", [label, "q"]),
+    :different("a", "b"),
+    :same("c", "b"),
+  ]
+  var groups = recorded(made)
+  reasons: List<List<Said>> = [[made[0], made[1]], [made[4], made[5]], [made[2], made[3], made[7]]]
+  expect groups.retire(label) fails NeededLabel { label, reasons }
+  expect printed_failure(() => { _ = groups.retire(label) })
+    == `can't retire "x,y", as it would leave a group with no permitted label: `
+      + `a is one of ["x,y", p]; a is one of ["x,y", q] (and 2 more groups)`
+}
+
 test "only a label that could be misread is quoted, and a key never is" {
   labels: List<Text> = ["", `12" disc`, "[old]", `a\b`, `a\b,c`, "sole trader"]
   expect "{Said.one_of("Lee, Ann", labels)}"
