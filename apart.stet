@@ -3,8 +3,10 @@
 pub module
 
 part corrections
+part lookups
 part matching
 part reasons
+part recording
 part retiring
 part rules
 part trial
@@ -598,120 +600,4 @@ pub fn Groups.undecided(self, limit: Size? = none) -> List<(K, K)> {
   proof no_pair_is_skipped(self, pairs, 0, @keys.size)
   proof no_question_is_left_out(self, pairs)
   pairs
-}
-
-// Accepts a merge of two known keys, or returns false if they're different.
-fn Groups.try_join(edit self, a: K, b: K) -> Bool {
-  proved require @knows(a) and @knows(b)
-  claim never panics
-  claim result == (not (old self).are_separated(a, b) and (old self).share_a_label(a, b))
-  claim result or identical(self, old self)
-  claim if result { @statements == old @statements + [:same(a, b)] }
-  claim identical(@keys, old @keys)
-  claim if result {
-    every x: K, y: K {
-      @are_together(x, y) == ((old self).are_together(x, y) or (old self).straddle(x, y, a, b))
-    }
-  }
-
-  proof shared_label_is_in_tables(self, a, b)
-  link = Link { start: @node(a), end: @node(b), statement: @statements.size }
-  if @must_differ(@partition.root(link.start), @partition.root(link.end)) { return false }
-
-  @statements.push(:same(a, b))
-  Joined { kept, absorbed } = @partition.join(link) else return true
-
-  @separations.transfer(absorbed, kept)
-  @labels.transfer(absorbed, kept)
-  prove @labels.has_label(kept)
-  prove @labels.has_label(absorbed)
-  prove every key: K {
-    @group(key)
-      == if (old self).group(key) == absorbed { some(kept) } else { (old self).group(key) }
-  }
-
-  true
-}
-
-// Says whether `record` would succeed, without the cost of finding a refusal's reasons.
-fn Groups.accepts(self, statement: Statement<K, L>) -> Bool {
-  claim result == (@conflict_with(statement) is none)
-
-  proof if statement is :same(a, b) { shared_label_is_in_tables(self, a, b) }
-  match statement {
-    :same(a, b) =>
-      not (@root(a) is some(first) and @root(b) is some(second) and @must_differ(first, second))
-    :different(a, b) => not @are_same(a, b)
-    :one_of(key, labels) => labels.any(label => @permits(key, label))
-  }
-}
-
-// Says whether the groups with these roots can never be merged.
-fn Groups.must_differ(self, first: Size, second: Size) -> Bool {
-  @separations.between(first, second) is not none or @labels.clash(first, second)
-}
-
-fn Groups.are_same(self, a: K, b: K) -> Bool {
-  claim result == @are_together(a, b)
-
-  a == b or (@root(a) is some(root) and @root(b) == root)
-}
-
-// Returns the number of a statement that separates two keys' groups, if any does.
-fn Groups.separation(self, a: K, b: K) -> Size? {
-  claim (result is not none) == @are_separated(a, b)
-  claim if result is some(number) {
-    number < @statements.size and @statements[number] is :different(x, y) and @straddle(x, y, a, b)
-  }
-
-  @separations.between(try @root(a), try @root(b))
-}
-
-fn Groups.labels_clash(self, a: K, b: K) -> Bool {
-  claim result == not @share_a_label(a, b)
-
-  proof shared_label_is_in_tables(self, a, b)
-  @root(a) is some(first) and @root(b) is some(second) and @labels.clash(first, second)
-}
-
-fn Groups.node(self, key: K) -> Size {
-  @keys.position(key) else panic("a key that a statement names is known")
-}
-
-fn Groups.root(self, key: K) -> Size? {
-  claim result == @group(key)
-
-  @partition.root(try @keys.position(key))
-}
-
-fn Groups.node_or_add(edit self, key: K) -> Size {
-  claim @keys.position(key) == result and identical(@statements, old @statements)
-  claim @group(key) == ((old self).group(key) else old @keys.size)
-  claim every other: K {
-    other == key
-      or (@keys.position(other) == (old @keys).position(other)
-        and @group(other) == (old self).group(other))
-  }
-
-  claim if (old self).knows(key) { identical(self, old self) }
-  claim identical(@labels, old @labels)
-  claim every a: Size, b: Size { @separations.entry(a, b) == (old @separations).entry(a, b) }
-
-  if @keys.position(key) is some(node) { return node }
-  @keys.add(key)
-  @partition.add()
-  @separations.add_group()
-  @keys.size - 1
-}
-
-fn Groups.root_or_add(edit self, key: K) -> Size {
-  claim @group(key) == result and @partition.roots.get(result) == result
-  claim @has_groups_of(old self) and @keeps_ages_of(old self) and @has_learned([key], old self)
-  claim identical(@statements, old @statements)
-  claim every other: K {
-    if (old self).knows(other) { @group(other) == (old self).group(other) }
-  }
-
-  node = @node_or_add(key)
-  @partition.root(node)
 }

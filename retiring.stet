@@ -60,14 +60,6 @@ fn Groups.retired(self, label: L) -> Groups<K, L> fails NeededLabel<K, L> {
   groups
 }
 
-fn Groups.root_of(self, said: Statement<K, L>) -> Size {
-  proved require @knows_all(said)
-  claim never panics
-  claim @group(said.subject()) == result
-
-  @partition.root(@node(said.first_key()))
-}
-
 // Returns none for a restriction that names no other label.
 fn Statement.without(self, label: L) -> Statement<K, L>? {
   claim result == @struck(label)
@@ -75,25 +67,6 @@ fn Statement.without(self, label: L) -> Statement<K, L>? {
   :one_of(key, labels) = self else return self
   others = labels.filter(other => other != label)
   if others.is_empty() { none } else { :one_of(key, others) }
-}
-
-// Accepts a statement about known keys, or returns false if it would be refused.
-fn Groups.try_record(edit self, statement: Statement<K, L>) -> Bool {
-  proved require @knows_all(statement)
-  claim never panics
-  claim result == ((old self).conflict_with(statement) is none)
-  claim if result {
-    @statements == old @statements + [statement]
-  } else {
-    identical(self, old self)
-  }
-
-  claim @has_keys_of(old self)
-
-  if statement is :same(a, b) { return @try_join(a, b) }
-  if not @accepts(statement) { return false }
-  @record(statement) catch _ { panic("a statement that it accepts isn't refused") }
-  true
 }
 
 // Cites the restrictions that would leave no label if a statement were accepted.

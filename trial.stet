@@ -240,9 +240,3 @@ fn Groups.has_rival_in(self, first: Size, second: Size, rivals: Rivals) -> Bool 
 
   false
 }
-
-fn Statement.first_key(self) -> read K {
-  match self {
-    :same(key, _) | :different(key, _) | :one_of(key, _) => key
-  }
-}
