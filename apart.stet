@@ -153,13 +153,10 @@ pub fn Groups.merge(edit self, a: K, b: K) fails Refusal<K, L> {
   _ = @node_or_add(a)
   _ = @node_or_add(b)
   prove @has_groups_of(old self)
-  if @try_join(a, b) { return }
-  prove (old self).knows(a) and (old self).knows(b)
-  if @separation(a, b) is some(number) {
-    fail @refusal(:same(a, b), :separated, @separation_reasons(number, a, b))
+  if @try_join(a, b) is some(obstacle) {
+    prove (old self).knows(a) and (old self).knows(b)
+    fail @refusal(:same(a, b), obstacle.conflict(), @obstacle_reasons(obstacle, a, b))
   }
-
-  fail @refusal(:same(a, b), :no_label_left, @clash_reasons(a, b))
 }
 
 // Says that two keys are different, which keeps their groups apart through any later merge. It's
@@ -419,7 +416,7 @@ pub fn Groups.classify(self, a: K, b: K) -> Verdict {
 
   proof shared_label_is_in_tables(self, a, b)
   if @are_same(a, b) { return :same }
-  if @separation(a, b) is not none or @labels_clash(a, b) { :different } else { :undecided }
+  if @obstacle(a, b) is not none { :different } else { :undecided }
 }
 
 // Returns the statements behind what `classify` says of two keys. An undecided pair has none.
@@ -436,8 +433,8 @@ pub fn Groups.explain(self, a: K, b: K) -> List<Statement<K, L>> {
 
   proof shared_label_is_in_tables(self, a, b)
   if @are_same(a, b) { return @quote(@sameness_reasons(a, b)) }
-  if @separation(a, b) is some(number) { return @quote(@separation_reasons(number, a, b)) }
-  if @labels_clash(a, b) { @quote(@clash_reasons(a, b)) } else { [] }
+  obstacle = @obstacle(a, b) else return []
+  @quote(@obstacle_reasons(obstacle, a, b))
 }
 
 // Returns the labels that a key's group may take, or none if it hasn't been restricted.

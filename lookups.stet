@@ -1,5 +1,10 @@
-// Looks up keys in the tables.
+// Looks up keys in the tables, and works out whether their groups have to differ.
 part of apart
+
+// Why two groups can never be merged.
+type Obstacle =
+  | separation(Size)  // The statement with this number separates them.
+  | no_shared_label
 
 fn Groups.node(self, key: K) -> Size {
   @keys.position(key) else panic("a key that a statement names is known")
@@ -33,24 +38,24 @@ fn Groups.are_same(self, a: K, b: K) -> Bool {
   a == b or (@root(a) is some(root) and @root(b) == root)
 }
 
-// Says whether the groups with these roots can never be merged.
-fn Groups.must_differ(self, first: Size, second: Size) -> Bool {
-  @separations.between(first, second) is not none or @labels.clash(first, second)
-}
-
-// Returns the number of a statement that separates two keys' groups, if any does.
-fn Groups.separation(self, a: K, b: K) -> Size? {
-  claim (result is not none) == @are_separated(a, b)
-  claim if result is some(number) {
-    number < @statements.size and @statements[number] is :different(x, y) and @straddle(x, y, a, b)
-  }
-
-  @separations.between(try @root(a), try @root(b))
-}
-
-fn Groups.labels_clash(self, a: K, b: K) -> Bool {
-  claim result == not @share_a_label(a, b)
+// Returns what keeps two keys' groups from being merged, if anything does.
+fn Groups.obstacle(self, a: K, b: K) -> Obstacle? {
+  claim (result is none) == (not @are_separated(a, b) and @share_a_label(a, b))
+  claim if result is some(obstacle) { @is_obstacle(obstacle, a, b) }
 
   proof shared_label_is_in_tables(self, a, b)
-  @root(a) is some(first) and @root(b) is some(second) and @labels.clash(first, second)
+  @obstacle_between(try @root(a), try @root(b))
+}
+
+// Like `obstacle`, for the groups with these roots. If there are both kinds, it's the separation.
+fn Groups.obstacle_between(self, first: Size, second: Size) -> Obstacle? {
+  if @separations.between(first, second) is some(number) { return :separation(number) }
+  if @labels.clash(first, second) { :no_shared_label } else { none }
+}
+
+fn Obstacle.conflict(self) -> Conflict {
+  match self {
+    :separation(_) => :separated
+    :no_shared_label => :no_label_left
+  }
 }

@@ -37,6 +37,18 @@ fn Groups.sameness_reasons(self, a: K, b: K) -> Cited {
   cited
 }
 
+fn Groups.obstacle_reasons(self, obstacle: Obstacle, a: K, b: K) -> Cited {
+  proved require @is_obstacle(obstacle, a, b)
+  claim never panics
+  claim @rules_out(result, :same(a, b))
+  claim @has_numbers(result)
+
+  match obstacle {
+    :separation(number) => @separation_reasons(number, a, b)
+    :no_shared_label => @clash_reasons(a, b)
+  }
+}
+
 // Cites the given separation, and the merges that carry it over to a and b.
 fn Groups.separation_reasons(self, number: Size, a: K, b: K) -> Cited {
   proved require number < @statements.size

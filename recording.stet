@@ -5,10 +5,8 @@ part of apart
 fn Groups.accepts(self, statement: Statement<K, L>) -> Bool {
   claim result == (@conflict_with(statement) is none)
 
-  proof if statement is :same(a, b) { shared_label_is_in_tables(self, a, b) }
   match statement {
-    :same(a, b) =>
-      not (@root(a) is some(first) and @root(b) is some(second) and @must_differ(first, second))
+    :same(a, b) => @obstacle(a, b) is none
     :different(a, b) => not @are_same(a, b)
     :one_of(key, labels) => labels.any(label => @permits(key, label))
   }
@@ -27,21 +25,21 @@ fn Groups.try_record(edit self, statement: Statement<K, L>) -> Bool {
 
   claim @has_keys_of(old self)
 
-  if statement is :same(a, b) { return @try_join(a, b) }
+  if statement is :same(a, b) { return @try_join(a, b) is none }
   if not @accepts(statement) { return false }
   @record(statement) catch _ { panic("a statement that it accepts isn't refused") }
   true
 }
 
-// Accepts a merge of two known keys, or returns false if they're different.
-fn Groups.try_join(edit self, a: K, b: K) -> Bool {
+// Accepts a merge of two known keys, or else returns what's in its way.
+fn Groups.try_join(edit self, a: K, b: K) -> Obstacle? {
   proved require @knows(a) and @knows(b)
   claim never panics
-  claim result == (not (old self).are_separated(a, b) and (old self).share_a_label(a, b))
-  claim result or identical(self, old self)
-  claim if result { @statements == old @statements + [:same(a, b)] }
+  claim (result is none) == (not (old self).are_separated(a, b) and (old self).share_a_label(a, b))
+  claim if result is some(obstacle) { identical(self, old self) and @is_obstacle(obstacle, a, b) }
+  claim if result is none { @statements == old @statements + [:same(a, b)] }
   claim identical(@keys, old @keys)
-  claim if result {
+  claim if result is none {
     every x: K, y: K {
       @are_together(x, y) == ((old self).are_together(x, y) or (old self).straddle(x, y, a, b))
     }
@@ -49,10 +47,11 @@ fn Groups.try_join(edit self, a: K, b: K) -> Bool {
 
   proof shared_label_is_in_tables(self, a, b)
   link = Link { start: @node(a), end: @node(b), statement: @statements.size }
-  if @must_differ(@partition.root(link.start), @partition.root(link.end)) { return false }
+  obstacle = @obstacle_between(@partition.root(link.start), @partition.root(link.end))
+  if obstacle is not none { return obstacle }
 
   @statements.push(:same(a, b))
-  Joined { kept, absorbed } = @partition.join(link) else return true
+  Joined { kept, absorbed } = @partition.join(link) else return none
 
   @separations.transfer(absorbed, kept)
   @labels.transfer(absorbed, kept)
@@ -63,7 +62,7 @@ fn Groups.try_join(edit self, a: K, b: K) -> Bool {
       == if (old self).group(key) == absorbed { some(kept) } else { (old self).group(key) }
   }
 
-  true
+  none
 }
 
 fn Groups.node_or_add(edit self, key: K) -> Size {

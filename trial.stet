@@ -204,7 +204,7 @@ fn Groups.admit(self, edit trial: Groups<K, L>, a: K, b: K, center: Size, rivals
   proof rivals_tell_separations(self, trial, a, b, center, rivals)
   prove has_rival
     == any said in @statements { said is :different(x, y) and trial.straddle(x, y, a, b) }
-  if not has_rival and trial.try_join(a, b) { return true }
+  if not has_rival and trial.try_join(a, b) is none { return true }
 
   // A group either joins the center's or is separated from it, so each is searched just once.
   trial.separate(a, b) catch _ { panic("two groups can be separated") }

@@ -97,6 +97,16 @@ spec fn Groups.was_said(self, link: Link) -> Bool {
       or (@keys.position(a) == link.end and @keys.position(b) == link.start))
 }
 
+// The obstacle keeps two keys' groups apart. Their labels only count if they aren't separated.
+spec fn Groups.is_obstacle(self, obstacle: Obstacle, a: K, b: K) -> Bool {
+  match obstacle {
+    :separation(number) => number < @statements.size
+      and @statements[number] is :different(x, y)
+      and @straddle(x, y, a, b)
+    :no_shared_label => not @are_separated(a, b) and not @share_a_label(a, b)
+  }
+}
+
 proof fn shared_label_is_in_tables<K: Key + Copy + Owned, L: Key + Copy + Owned>(
   groups: Groups<K, L>,
   a: K,
