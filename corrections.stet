@@ -76,6 +76,21 @@ fn Groups.rebuilt(self, statements: [Statement<K, L>]) -> Groups<K, L> {
   claim never panics
   claim result.statements == statements and result.has_keys_of(self)
 
+  var groups = @with_keys_only()
+  for done, statement in statements {
+    invariant groups.statements == statements[..done] and groups.has_keys_of(self)
+
+    groups.record(statement) catch _ { panic("statements that can all be true aren't refused") }
+  }
+
+  groups
+}
+
+// Returns a new collection with this one's keys, at the same ages, and no statements.
+fn Groups.with_keys_only(self) -> Groups<K, L> {
+  claim never panics
+  claim result.statements.is_empty() and result.has_keys_of(self)
+
   var groups = Groups<K, L>.new()
   for node in 0..@keys.size {
     invariant groups.statements.is_empty() and groups.keys.size == node
@@ -85,12 +100,6 @@ fn Groups.rebuilt(self, statements: [Statement<K, L>]) -> Groups<K, L> {
     }
 
     groups.add(@keys.key_at(node))
-  }
-
-  for done, statement in statements {
-    invariant groups.statements == statements[..done] and groups.has_keys_of(self)
-
-    groups.record(statement) catch _ { panic("statements that can all be true aren't refused") }
   }
 
   groups

@@ -21,8 +21,8 @@ fn Groups.retired(self, label: L) -> Groups<K, L> fails NeededLabel<K, L> {
       and result.has_keys_of(self)
   }
 
-  proof some_of_them_can_stand(self, [])
-  var groups = @rebuilt([]), origins = Origins()
+  // The keys go in first, so that each keeps its age, even if its only statement is taken back.
+  var groups = @with_keys_only(), origins = Origins()
   var stuck_roots = Set<Size>(), reasons = List<List<Statement<K, L>>>()
   for number, said in @statements {
     invariant groups.has_keys_of(self) and @are_origins(origins, groups, label, number)
