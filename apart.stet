@@ -3,6 +3,7 @@
 pub module
 
 part corrections
+part listing
 part lookups
 part matching
 part reasons
@@ -12,6 +13,7 @@ part rules
 part trial
 part wording
 part proofs/forms
+part proofs/listing
 part proofs/rebuilding
 part proofs/restoring
 part proofs/striking
@@ -543,58 +545,8 @@ pub fn Groups.undecided(self, limit: Size? = none) -> List<(K, K)> {
 
   claim @skips_no_pair(result)
 
+  pairs = @open_pairs(limit)
   proof undecided_is_in_tables(self)
-
-  // Each group so far has its root and its oldest node here. The index knows it by its position.
-  var seen = Map<Size, Size>(), index = LabelIndex<L>.new(), pairs = List<(K, K)>()
-  for node in 0..@keys.size {
-    invariant if limit is some(most) { pairs.size <= most }
-    invariant @has_seen(seen, node) and @has_indexed(index, seen)
-    invariant @lists_pairs_before(pairs, 0, node)
-
-    proof no_pair_is_skipped(self, pairs, 0, node)
-    if limit == pairs.size { return pairs }
-    root = @partition.root(node)
-    if seen.has(root) { continue }
-    labels = @labels.of(root)
-    candidates = index.candidates(labels)
-    prove @is_first(node)
-    prove every first: Size {
-      if @is_question(first, node) {
-        seen.position(@partition.roots[first]) is some(group)
-          and seen.value_at(group) == first
-          and candidates.has(group)
-      }
-    }
-
-    for at, candidate in candidates {
-      invariant if limit is some(most) { pairs.size <= most }
-      invariant @has_indexed(index, seen)
-      invariant every later in at..candidates.size { index.offers(candidates[later], labels) }
-      invariant @lists_pairs_before(pairs, next_node(seen, candidates, at, node), node)
-
-      (other, older) = (seen.key_at(candidate), seen.value_at(candidate))
-      proof no_pair_is_skipped(self, pairs, older, node)
-      if limit == pairs.size { return pairs }
-      is_open = @separations.between(root, other) is none
-        and index.confirm(candidate, @labels.of(other), labels)
-      prove is_open == @is_question(older, node)
-      prove every first: Size {
-        if @is_question(first, node) and first > older {
-          first >= next_node(seen, candidates, at + 1, node)
-        }
-      }
-
-      prove older < next_node(seen, candidates, at + 1, node)
-      proof one_more_pair(self, pairs, older, next_node(seen, candidates, at + 1, node), node)
-      if is_open { pairs.push((@keys.key_at(older), @keys.key_at(node))) }
-    }
-
-    seen[root] = node
-    index.add()
-  }
-
-  proof no_pair_is_skipped(self, pairs, 0, @keys.size)
-  proof no_question_is_left_out(self, pairs)
+  proof no_pair_is_skipped(self, pairs)
   pairs
 }

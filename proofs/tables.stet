@@ -128,173 +128,8 @@ proof fn shared_label_is_in_tables<K: Key + Copy + Owned, L: Key + Copy + Owned>
   claim if groups.are_together(a, b) { groups.share_a_label(a, b) }
 }
 
-// The groups with these roots are undecided.
-spec fn Groups.is_open(self, first: Size, second: Size) -> Bool {
-  first != second and @separations.entry(first, second) is none and any label: L {
-    @labels.blame(first, label) is none and @labels.blame(second, label) is none
-  }
-}
-
-proof fn undecided_is_in_tables<K: Key + Copy + Owned, L: Key + Copy + Owned>(
-  groups: Groups<K, L>,
-) {
-  claim every a: K, b: K {
-    if groups.group(a) is some(first) and groups.group(b) is some(second) {
-      groups.is_undecided(a, b) == groups.is_open(first, second)
-    }
-  } by {
-    shared_label_is_in_tables(groups, a, b)
-  }
-}
-
-// The list has just those of the first `count` keys that are in the group with this root.
-spec fn Groups.lists_members(self, keys: [K], root: Size, count: Int) -> Bool {
-  every key: K {
-    keys.has(key) == (@keys.position(key) is some(node) and node < count and @group(key) == root)
-  }
-}
-
 // No earlier node is in this one's group.
 spec fn Groups.is_first(self, node: Size) -> Bool {
   node < @keys.size
     and every earlier in 0..node { @partition.roots[earlier] != @partition.roots[node] }
-}
-
-// The map has the root and the first node of each group that starts before `end`, in order.
-spec fn Groups.has_seen(self, seen: Map<Size, Size>, end: Int) -> Bool {
-  seen.size <= end
-    and (every root, node in seen {
-      node < end and @is_first(node) and @partition.roots[node] == root
-    })
-    and (every node in 0..@keys.size {
-      if node < end { seen.has(@partition.roots[node]) }
-    })
-    and every later in 0..seen.size {
-      every at in 0..later { seen.value_at(at) < seen.value_at(later) }
-    }
-}
-
-// The index has the groups that have been seen, and any that it has filed are under their labels.
-spec fn Groups.has_indexed(self, index: LabelIndex<L>, seen: Map<Size, Size>) -> Bool {
-  index.size == seen.size and every at in 0..seen.size {
-    every label: L {
-      if index.is_filed(at) {
-        index.is_under(at, label) == (@labels.blame(seen.key_at(at), label) is none)
-      }
-    }
-  }
-}
-
-// These are the first nodes of two undecided groups, with the older first.
-spec fn Groups.is_question(self, older: Size, newer: Size) -> Bool {
-  older < newer
-    and @is_first(older)
-    and @is_first(newer)
-    and @is_open(@partition.roots[older], @partition.roots[newer])
-}
-
-// The list has just the questions that come before the one about these two nodes, in order.
-spec fn Groups.lists_pairs_before(self, pairs: [(K, K)], older: Int, newer: Int) -> Bool {
-  (every pair in pairs {
-    @keys.position(pair.0) is some(first)
-      and @keys.position(pair.1) is some(second)
-      and @is_question(first, second)
-      and (second < newer or (second == newer and first < older))
-  })
-    and (every first: Size, second: Size {
-      if @is_question(first, second) and (second < newer or (second == newer and first < older)) {
-        pairs.has((@keys.key_at(first), @keys.key_at(second)))
-      }
-    })
-    and every later in 0..pairs.size {
-      every at in 0..later { @comes_before(pairs[at], pairs[later]) }
-    }
-}
-
-// The first node of the candidate at this position, or `end` if there's none left.
-spec fn next_node(seen: Map<Size, Size>, candidates: [Size], at: Int, end: Int) -> Int {
-  if candidates.get(at) is some(group) and group < seen.size { seen.value_at(group) } else { end }
-}
-
-proof fn one_more_pair<K: Key + Copy + Owned, L: Key + Copy + Owned>(
-  groups: Groups<K, L>,
-  pairs: [(K, K)],
-  older: Size,
-  next: Int,
-  newer: Size,
-) {
-  require groups.lists_pairs_before(pairs, older, newer) and older < next
-  require every first: Size {
-    if groups.is_question(first, newer) and first > older { first >= next }
-  }
-
-  claim if groups.is_question(older, newer) {
-    groups.lists_pairs_before(
-      pairs + [(groups.keys.key_at(older), groups.keys.key_at(newer))],
-      next,
-      newer,
-    )
-  } else {
-    groups.lists_pairs_before(pairs, next, newer)
-  }
-}
-
-proof fn some_node_is_first<K: Key + Copy + Owned, L: Key + Copy + Owned>(
-  groups: Groups<K, L>,
-  node: Size,
-) {
-  require node < groups.keys.size
-  decreases node
-  claim any first: Size {
-    groups.is_first(first) and groups.partition.are_joined(first, node)
-  }
-
-  prove every earlier in 0..node {
-    any first: Size {
-      groups.is_first(first) and groups.partition.are_joined(first, earlier)
-    }
-  } by {
-    some_node_is_first(groups, earlier)
-  }
-}
-
-proof fn no_question_is_left_out<K: Key + Copy + Owned, L: Key + Copy + Owned>(
-  groups: Groups<K, L>,
-  pairs: [(K, K)],
-) {
-  require groups.lists_pairs_before(pairs, 0, groups.keys.size)
-  claim every a: K, b: K {
-    if groups.knows(a) and groups.knows(b) and groups.is_undecided(a, b) {
-      any pair in pairs { groups.straddle(pair.0, pair.1, a, b) }
-    }
-  } by {
-    if groups.keys.position(a) is some(first) and groups.keys.position(b) is some(second) {
-      undecided_is_in_tables(groups)
-      some_node_is_first(groups, first)
-      some_node_is_first(groups, second)
-    }
-  }
-}
-
-proof fn no_pair_is_skipped<K: Key + Copy + Owned, L: Key + Copy + Owned>(
-  groups: Groups<K, L>,
-  pairs: [(K, K)],
-  older: Int,
-  newer: Int,
-) {
-  require groups.lists_pairs_before(pairs, older, newer)
-  claim groups.skips_no_pair(pairs)
-
-  prove every a: K, b: K {
-    if groups.is_older(a, b) and groups.is_undecided(a, b) {
-      (any pair in pairs { groups.straddle(pair.0, pair.1, a, b) })
-        or every pair in pairs { groups.comes_before(pair, (a, b)) }
-    }
-  } by {
-    if groups.keys.position(a) is some(first) and groups.keys.position(b) is some(second) {
-      undecided_is_in_tables(groups)
-      some_node_is_first(groups, first)
-      some_node_is_first(groups, second)
-    }
-  }
 }
