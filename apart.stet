@@ -24,6 +24,7 @@ part proofs/worlds
 import ./clash { Choice }
 import ./label_index { LabelIndex }
 import ./labels { Labels }
+import ./packed { Number }
 import ./partition { Joined, Link, Partition, Trail }
 import ./separations { Separations }
 

@@ -21,7 +21,7 @@ pub type LabelIndex<L: Key + Copy + Owned> {
   claim every group: Number, label: L {
     if @is_under(group, label) { group < @size and @is_filed(group) }
   }
-  claim every group: Size { not @found.has(group) }
+  claim every group: Number { not @found.has(group) }
 
 pub spec fn LabelIndex.is_filed(self, group: Number) -> Bool { not @unfiled.has(group) }
 
@@ -78,7 +78,7 @@ pub fn LabelIndex.add(edit self) {
 
 // Returns the filed groups that have one of these labels, and all the unfiled ones, in ascending
 // order. None stands for any label.
-pub fn LabelIndex.candidates(edit self, labels: read Set<L>?) -> List<Size> {
+pub fn LabelIndex.candidates(edit self, labels: read Set<L>?) -> List<Number> {
   claim packed.are_ascending(result) and every group in result { group < @size }
   claim every group: Number {
     result.has(group) == (group < @size and @offers(group, labels))

@@ -90,7 +90,7 @@ spec fn Groups.starts_listing(self, pairs: [(K, K)]) -> Bool {
 }
 
 // The first node of the candidate at this position, or `end` if there's none left.
-spec fn next_node(heads: Heads, candidates: [Size], at: Int, end: Int) -> Int {
+spec fn next_node(heads: Heads, candidates: [Number], at: Int, end: Int) -> Int {
   if candidates.get(at) is some(group) and group < heads.size() {
     heads.at(group).oldest
   } else {
