@@ -2,13 +2,15 @@
 // are numbered from 0, in the order in which they're added.
 //
 // Filing a group under its labels takes a pass over them all, which is wasted if it's quick to
-// compare. So a group is only filed once comparing it has missed as many labels as it has.
+// compare. So a group is only filed once comparing it has wasted as many lookups as filing it
+// takes.
 
 import ./packed { Number, PackedSet, Union }
 
 pub type LabelIndex<L: Key + Copy + Owned> {
   pub readonly size: Size,
-  // The groups that aren't filed, and so are found by every search, each with its misses so far.
+  // The groups that aren't filed, and so are found by every search, each with the number of
+  // lookups that comparing it has wasted so far.
   unfiled: Map<Number, Size>,
   // A search meets a group once for each label that they share, so it takes up to 64 at a time.
   by_label: Map<L, PackedSet>,
@@ -123,8 +125,9 @@ pub fn LabelIndex.candidates(edit self, labels: read Set<L>?) -> List<Number> {
   @found.drain()
 }
 
-// Says whether a candidate may really take one of the labels that were searched for.
-internal fn LabelIndex.confirm(
+// Says whether a candidate may really take one of the labels that were searched for. If that takes
+// a comparison, it charges the wasted lookups to the candidate, which may get it filed.
+internal fn LabelIndex.compare_and_charge(
   edit self,
   candidate: Number,
   its_labels: read Set<L>?,
@@ -139,15 +142,12 @@ internal fn LabelIndex.confirm(
 
   own = its_labels else return true
   wanted = labels else return true
-  edit missed = @unfiled.get(candidate) else return true
-  misses = if own.size < wanted.size {
-    count_misses(own, wanted)
-  } else {
-    count_misses(wanted, own)
-  }
 
-  if misses < own.size - missed { missed += misses } else { @file(candidate, own) }
-  misses < min(own.size, wanted.size)
+  // A filed group is only a candidate if it was found under one of the labels.
+  edit total_wasted = @unfiled.get(candidate) else return true
+  Comparison { is_shared, wasted } = compare(own, wanted)
+  if total_wasted + wasted < own.size { total_wasted += wasted } else { @file(candidate, own) }
+  is_shared
 }
 
 fn LabelIndex.file(edit self, group: Number, labels: Set<L>) {
@@ -166,14 +166,19 @@ fn LabelIndex.file(edit self, group: Number, labels: Set<L>) {
   }
 }
 
-// Counts the labels that come before the first one that the others have too.
-fn count_misses<L: Key + Copy + Owned>(labels: Set<L>, others: Set<L>) -> Size {
-  claim result <= labels.size
-  claim (result < labels.size) == any label: L { labels.has(label) and others.has(label) }
+// Whether two sets share a label, and how many lookups found nothing before that was known.
+type Comparison { is_shared: Bool, wasted: Size }
 
-  for at in 0..labels.size {
-    if others.has(labels.key_at(at)) { return at }
+// Looks up the smaller set's labels in the larger, until it finds one.
+fn compare<L: Key + Copy + Owned>(first: Set<L>, second: Set<L>) -> Comparison {
+  claim result.wasted <= min(first.size, second.size)
+  claim result.is_shared == any label: L { first.has(label) and second.has(label) }
+
+  smaller = if first.size < second.size { first } else { second }
+  larger = if first.size < second.size { second } else { first }
+  for at in 0..smaller.size {
+    if larger.has(smaller.key_at(at)) { return Comparison { is_shared: true, wasted: at } }
   }
 
-  labels.size
+  Comparison { is_shared: false, wasted: smaller.size }
 }

@@ -81,7 +81,7 @@ fn Groups.pair_with_older(
 
     // `obstacle_between` would compare the labels of every pair, which the index can often skip.
     is_open = @separations.between(newer.root, older.root) is none
-      and index.confirm(candidate, @labels.of(older.root), labels)
+      and index.compare_and_charge(candidate, @labels.of(older.root), labels)
     spec next = next_node(heads, candidates, at + 1, node)
     prove is_open == @is_question(older.oldest, node)
     prove every first: Size {
