@@ -30,8 +30,9 @@ fn Groups.open_pairs(self, limit: Size?) -> List<(K, K)> {
     invariant @are_heads_before(heads, node) and @has_indexed(index, heads)
     invariant @lists_pairs_before(pairs, 0, node)
 
-    head = Head { root: @partition.root(node), oldest: node }
-    if heads.has_root(head.root) { continue }
+    root = @partition.root(node)
+    if heads.has_root(root) { continue }
+    head = Head { root, oldest: node }
     @pair_with_older(head, heads, edit index, edit pairs, limit)
     if limit == pairs.size { return pairs }
     heads.push(head)
@@ -42,7 +43,8 @@ fn Groups.open_pairs(self, limit: Size?) -> List<(K, K)> {
 }
 
 // Appends the undecided pairs that a group makes with older ones, until the list is at its limit.
-fn Groups.pair_with_older(
+// It's inlined because a call for each group makes a short listing about a tenth slower.
+inline fn Groups.pair_with_older(
   self,
   newer: Head,
   heads: Heads,
