@@ -12,10 +12,12 @@ part retiring
 part rules
 part trial
 part wording
+part proofs/citing
+part proofs/facts
 part proofs/forms
 part proofs/listing
-part proofs/rebuilding
 part proofs/restoring
+part proofs/splits
 part proofs/striking
 part proofs/tables
 part proofs/trials

@@ -1,33 +1,14 @@
 // Ties the words in rules.stet to the tables that a Groups keeps. None of this is compiled.
-//
-// Keep `proved require` off this package's `pub` functions, and make one that needs it `internal`.
-// Otherwise each importer would have to prove it again for their own types of keys and labels,
-// which is slow and can fail.
 part of apart
-
-// Every cited statement is true in this world.
-spec fn Groups.hold_in(self, cited: Cited, world: World<K, L>) -> Bool {
-  every number in cited {
-    number < @statements.size and world.bears_out(@statements[number])
-  }
-}
-
-// Wherever the cited statements are all true, this one is false.
-spec fn Groups.rules_out(self, cited: Cited, statement: Statement<K, L>) -> Bool {
-  every world: World<K, L> {
-    if @hold_in(cited, world) { not world.bears_out(statement) }
-  }
-}
-
-// In this world, every key on the trail is the same as this one.
-spec fn Groups.all_agree(self, trail: Trail, key: K, world: World<K, L>) -> Bool {
-  every node in 0..@keys.size {
-    if trail.has(node) { world.agrees(key, @keys.key_at(node)) }
-  }
-}
 
 // The root of a key's group, or none if the key is unknown.
 spec fn Groups.group(self, key: K) -> Size? { @partition.roots.get(try @keys.position(key)) }
+
+// No earlier node is in this one's group.
+spec fn Groups.is_first(self, node: Size) -> Bool {
+  node < @keys.size
+    and every earlier in 0..node { @partition.roots[earlier] != @partition.roots[node] }
+}
 
 // The tables have what a statement says.
 spec fn Groups.has_applied(self, statement: Statement<K, L>) -> Bool {
@@ -59,34 +40,6 @@ spec fn Groups.excludes(self, number: Size, group: Size, label: L) -> Bool {
 
 spec fn Groups.restricts(self, number: Size, group: Size?) -> Bool {
   number < @statements.size and @statements[number] is :one_of(key, _) and @group(key) == group
-}
-
-spec fn Groups.has_numbers(self, cited: Cited) -> Bool {
-  every number in cited { number < @statements.size }
-}
-
-// Each cited statement is about the group of one of these keys.
-spec fn Groups.are_about(self, cited: Cited, keys: [K]) -> Bool {
-  every number in cited {
-    any key in keys { @is_about(number, key) }
-  }
-}
-
-spec fn Groups.is_about(self, number: Size, key: K) -> Bool {
-  number < @statements.size and @are_together(@statements[number].subject(), key)
-}
-
-spec fn Groups.omits(self, number: Size, label: L) -> Bool {
-  number < @statements.size and @statements[number] is :one_of(_, labels) and not labels.has(label)
-}
-
-// Some label is wanted, and each one that is wanted is missing from one of these restrictions.
-spec fn Groups.omit_all(self, numbers: [Size], wanted: Choice<L>) -> Bool {
-  (any label: L { wanted.has(label) }) and every label: L {
-    if wanted.has(label) {
-      any number in numbers { @omits(number, label) }
-    }
-  }
 }
 
 // A link's statement is a merge of its two ends.
@@ -128,8 +81,14 @@ proof fn shared_label_is_in_tables<K: Key + Copy + Owned, L: Key + Copy + Owned>
   claim if groups.are_together(a, b) { groups.share_a_label(a, b) }
 }
 
-// No earlier node is in this one's group.
-spec fn Groups.is_first(self, node: Size) -> Bool {
-  node < @keys.size
-    and every earlier in 0..node { @partition.roots[earlier] != @partition.roots[node] }
+proof fn same_keys_have_same_nodes<K: Key + Copy + Owned, L: Key + Copy + Owned>(
+  groups: Groups<K, L>,
+  other: Groups<K, L>,
+) {
+  require groups.has_keys_of(other)
+  claim groups.keys.size == other.keys.size
+  claim every node in 0..other.keys.size { groups.keys.key_at(node) == other.keys.key_at(node) }
+
+  prove every node in 0..other.keys.size { groups.keys.position(other.keys.key_at(node)) == node }
+  prove every node in 0..groups.keys.size { other.keys.position(groups.keys.key_at(node)) == node }
 }

@@ -120,110 +120,6 @@ proof fn one_more_goes<K: Key + Copy + Owned, L: Key + Copy + Owned>(
   prove groups.is_in_the_way(at, statement, protected, more)
 }
 
-// What `classify` says is true wherever all the statements are.
-proof fn answers_hold<K: Key + Copy + Owned, L: Key + Copy + Owned>(groups: Groups<K, L>) {
-  claim every a: K, b: K, world: World<K, L> {
-    if world.bears_out_all(groups.statements) {
-      (if groups.are_together(a, b) { world.agrees(a, b) })
-        and if groups.are_separated(a, b) or not groups.share_a_label(a, b) {
-          not world.agrees(a, b)
-        }
-    }
-  } by {
-    if world.bears_out_all(groups.statements) { answer_holds(groups, world, a, b) }
-  }
-}
-
-proof fn answer_holds<K: Key + Copy + Owned, L: Key + Copy + Owned>(
-  groups: Groups<K, L>,
-  world: World<K, L>,
-  a: K,
-  b: K,
-) {
-  require world.bears_out_all(groups.statements)
-  claim if groups.are_together(a, b) { world.agrees(a, b) }
-  claim if world.agrees(a, b) {
-    not groups.are_separated(a, b) and groups.share_a_label(a, b)
-  }
-
-  prove every x: K, y: K {
-    if groups.are_together(x, y) { world.agrees(x, y) }
-  } by {
-    group_is_one_thing(groups, world, x, y)
-  }
-
-  shared_label_is_in_tables(groups, a, a)
-  if world.agrees(a, b) {
-    if world.things.get(a) is some(thing) {
-      prove groups.may_take(a, thing.1) and groups.may_take(b, thing.1)
-    } else {
-      prove every label: L { groups.may_take(b, label) }
-    }
-  }
-}
-
-proof fn group_is_one_thing<K: Key + Copy + Owned, L: Key + Copy + Owned>(
-  groups: Groups<K, L>,
-  world: World<K, L>,
-  a: K,
-  b: K,
-) {
-  require world.bears_out_all(groups.statements) and groups.are_together(a, b)
-  claim world.agrees(a, b)
-
-  if groups.keys.position(a) is some(first) and groups.keys.position(b) is some(second) {
-    marks = groups.keys.keys().map(key => world.agrees(a, key))
-    partition.sets_follow_links(groups.partition, marks, first)
-    partition.sets_follow_links(groups.partition, marks, second)
-  }
-}
-
-// In some world, all the statements are true, and known keys are the same only if they have to be.
-proof fn some_world_is_exact<K: Key + Copy + Owned, L: Key + Copy + Owned>(
-  groups: Groups<K, L>,
-  key: K,
-) {
-  claim any world: World<K, L> { groups.is_exact(world) }
-
-  keys = groups.keys.keys()
-  statements_stay_true(groups)
-  shared_label_is_in_tables(groups, key, key)
-  some_world_depicts(groups, keys, key, key)
-  prove every known: K {
-    if groups.knows(known) { keys.has(known) }
-  }
-
-  prove every world: World<K, L> {
-    if groups.depicts(world, keys, key, key) { groups.is_exact(world) }
-  }
-}
-
-spec fn Groups.is_exact(self, world: World<K, L>) -> Bool {
-  world.bears_out_all(@statements) and every x: K, y: K {
-    if @knows(x) and @knows(y) { world.agrees(x, y) == @are_together(x, y) }
-  }
-}
-
-// Keys are only together because of merges.
-proof fn joins_nothing_new<K: Key + Copy + Owned, L: Key + Copy + Owned>(
-  groups: Groups<K, L>,
-  part: Groups<K, L>,
-) {
-  require every said in part.statements {
-    if said is :same(_, _) { groups.statements.has(said) }
-  }
-
-  claim every x: K, y: K {
-    if part.are_together(x, y) { groups.are_together(x, y) }
-  } by {
-    if part.keys.position(x) is some(first) and part.keys.position(y) is some(second) {
-      marks = part.keys.keys().map(key => groups.are_together(x, key))
-      partition.sets_follow_links(part.partition, marks, first)
-      partition.sets_follow_links(part.partition, marks, second)
-    }
-  }
-}
-
 // Leaving out the separations that aren't cited doesn't change what's wrong with a statement.
 proof fn conflict_is_the_usual_one<K: Key + Copy + Owned, L: Key + Copy + Owned>(
   groups: Groups<K, L>,
@@ -266,19 +162,6 @@ spec fn Groups.is_firm_part(
     }
 }
 
-// A statement about an unknown key is only refused if it's impossible by itself.
-proof fn conflicts_name_known_keys<K: Key + Copy + Owned, L: Key + Copy + Owned>(
-  groups: Groups<K, L>,
-  statement: Statement<K, L>,
-) {
-  require groups.conflict_with(statement) is not none
-  claim groups.knows_all(statement)
-    or (statement is :different(a, b) and a == b)
-    or (statement is :one_of(_, labels) and labels.is_empty())
-
-  if statement is :same(a, b) { shared_label_is_in_tables(groups, a, b) }
-}
-
 proof fn what_is_kept_can_stand<K: Key + Copy + Owned, L: Key + Copy + Owned>(
   groups: Groups<K, L>,
   trial: Groups<K, L>,
@@ -300,17 +183,6 @@ proof fn what_is_kept_can_stand<K: Key + Copy + Owned, L: Key + Copy + Owned>(
   prove every world: World<K, L> {
     if trial.is_exact(world) { world.bears_out_all(standing + [statement]) }
   }
-}
-
-proof fn nothing_fell_apart<K: Key + Copy + Owned, L: Key + Copy + Owned>(
-  before: Groups<K, L>,
-  after: Groups<K, L>,
-) {
-  require every x: K, y: K {
-    if before.are_together(x, y) { after.are_together(x, y) }
-  }
-
-  claim before.are_splits([], after)
 }
 
 proof fn what_went_would_be_refused<K: Key + Copy + Owned, L: Key + Copy + Owned>(

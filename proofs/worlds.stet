@@ -115,3 +115,51 @@ proof fn some_world_merges<K: Key + Copy + Owned, L: Key + Copy + Owned>(
     }
   }
 }
+
+spec fn Groups.is_exact(self, world: World<K, L>) -> Bool {
+  world.bears_out_all(@statements) and every x: K, y: K {
+    if @knows(x) and @knows(y) { world.agrees(x, y) == @are_together(x, y) }
+  }
+}
+
+// In some world, all the statements are true, and known keys are the same only if they have to be.
+proof fn some_world_is_exact<K: Key + Copy + Owned, L: Key + Copy + Owned>(
+  groups: Groups<K, L>,
+  key: K,
+) {
+  claim any world: World<K, L> { groups.is_exact(world) }
+
+  keys = groups.keys.keys()
+  statements_stay_true(groups)
+  shared_label_is_in_tables(groups, key, key)
+  some_world_depicts(groups, keys, key, key)
+  prove every known: K {
+    if groups.knows(known) { keys.has(known) }
+  }
+
+  prove every world: World<K, L> {
+    if groups.depicts(world, keys, key, key) { groups.is_exact(world) }
+  }
+}
+
+// These statements can all be true, and they name only known keys.
+spec fn Groups.could_stand(self, statements: [Statement<K, L>]) -> Bool {
+  (every statement in statements { @knows_all(statement) })
+    and any world: World<K, L> { world.bears_out_all(statements) }
+}
+
+proof fn some_of_them_can_stand<K: Key + Copy + Owned, L: Key + Copy + Owned>(
+  groups: Groups<K, L>,
+  statements: [Statement<K, L>],
+) {
+  require every statement in statements { groups.statements.has(statement) }
+  claim groups.could_stand(statements)
+
+  statements_stay_true(groups)
+  if statements.first() is some(statement) {
+    key = statement.keys()[0]
+    some_world_merges(groups, key, key, key, key)
+  } else {
+    prove World<K, L> { things: SpecMap() }.bears_out_all(statements)
+  }
+}
