@@ -26,7 +26,10 @@ fn Groups.root_of(self, said: Statement<K, L>) -> Size {
   @partition.root(@node(said.first_key()))
 }
 
+// `subject` says the same for claims. They're kept apart, so that one slip can't change both.
 fn Statement.first_key(self) -> read K {
+  claim result == @subject()
+
   match self {
     :same(key, _) | :different(key, _) | :one_of(key, _) => key
   }

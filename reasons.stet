@@ -11,7 +11,7 @@ fn Groups.refusal(
   cited: Cited,
 ) -> Refusal<K, L> {
   proved require @has_numbers(cited)
-  claim if @rules_out(cited, old statement) { @disproves(result.because, old statement) }
+  claim if @contradict(cited, old statement) { @disproves(result.because, old statement) }
 
   Refusal { statement, conflict, because: @quote(cited) }
 }
@@ -29,7 +29,7 @@ fn Groups.quote(self, cited: Cited) -> List<Statement<K, L>> {
 
 fn Groups.sameness_reasons(self, a: K, b: K) -> Cited {
   proved require @are_together(a, b)
-  claim @rules_out(result, :different(a, b))
+  claim @contradict(result, :different(a, b))
   claim @has_numbers(result)
 
   var cited = Cited()
@@ -40,7 +40,7 @@ fn Groups.sameness_reasons(self, a: K, b: K) -> Cited {
 fn Groups.obstacle_reasons(self, obstacle: Obstacle, a: K, b: K) -> Cited {
   proved require @is_obstacle(obstacle, a, b)
   claim never panics
-  claim @rules_out(result, :same(a, b))
+  claim @contradict(result, :same(a, b))
   claim @has_numbers(result)
 
   match obstacle {
@@ -55,7 +55,7 @@ fn Groups.separation_reasons(self, number: Size, a: K, b: K) -> Cited {
     and @statements[number] is :different(x, y)
     and @straddle(x, y, a, b)
   claim never panics
-  claim @rules_out(result, :same(a, b))
+  claim @contradict(result, :same(a, b))
   claim @has_numbers(result)
 
   :different(left, right) = @statements[number] else panic("only a separation separates groups")
@@ -76,7 +76,7 @@ fn Groups.separation_reasons(self, number: Size, a: K, b: K) -> Cited {
 fn Groups.clash_reasons(self, a: K, b: K) -> Cited {
   proved require not @share_a_label(a, b)
   claim never panics
-  claim @rules_out(result, :same(a, b))
+  claim @contradict(result, :same(a, b))
   claim @are_about(result, [a, b])
 
   proof shared_label_is_in_tables(self, a, b)
@@ -88,7 +88,7 @@ fn Groups.clash_reasons(self, a: K, b: K) -> Cited {
 fn Groups.exclusion_reasons(self, key: K, labels: [L]) -> Cited {
   proved require every label in labels { not @may_take(key, label) }
   claim never panics
-  claim @rules_out(result, :one_of(key, labels))
+  claim @contradict(result, :one_of(key, labels))
   claim @are_about(result, [key])
 
   if labels.is_empty() { return Cited() }

@@ -73,7 +73,7 @@ fn Statement.without(self, label: L) -> Statement<K, L>? {
 fn Groups.label_reasons(self, statement: Statement<K, L>) -> Cited {
   proved require @conflict_with(statement) == :no_label_left
   claim never panics
-  claim @rules_out(result, statement) and @are_about(result, statement.keys())
+  claim @contradict(result, statement) and @are_about(result, statement.keys())
 
   match statement {
     :same(a, b) => @clash_reasons(a, b)

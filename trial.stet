@@ -79,7 +79,7 @@ fn Groups.start_trial(
   claim if fails Refusal(refusal) { @is_firm_refusal(refusal, statement, protected) }
   claim if succeeds {
     @knows_all(statement)
-      and @keys.position(statement.keys()[0]) is some(center)
+      and @keys.position(statement.subject()) is some(center)
       and @is_trial(result, center)
       and @has_firm_ones(result, statement, protected)
   }

@@ -13,7 +13,7 @@ spec fn Groups.hold_in(self, cited: Cited, world: World<K, L>) -> Bool {
 }
 
 // Wherever the cited statements are all true, this one is false.
-spec fn Groups.rules_out(self, cited: Cited, statement: Statement<K, L>) -> Bool {
+spec fn Groups.contradict(self, cited: Cited, statement: Statement<K, L>) -> Bool {
   every world: World<K, L> {
     if @hold_in(cited, world) { not world.bears_out(statement) }
   }

@@ -34,9 +34,9 @@ proof fn conflict_is_over_a_last_label<K: Key + Copy + Owned, L: Key + Copy + Ow
   require any said in groups.statements { said.struck(label) == statement }
   require part.conflict_with(statement) is not none
   claim part.conflict_with(statement) == :no_label_left
-  claim groups.may_only_take(statement.keys()[0], label)
+  claim groups.may_only_take(statement.subject(), label)
 
-  key = statement.keys()[0]
+  key = statement.subject()
   statements_stay_true(groups)
   joins_nothing_new(groups, part)
   other_labels_stay(groups, part, label)
@@ -162,7 +162,7 @@ proof fn originals_are_a_reason<K: Key + Copy + Owned, L: Key + Copy + Owned>(
 
   require refused.struck(label) is some(left)
     and left is not :different(_, _)
-    and part.rules_out(cited, left)
+    and part.contradict(cited, left)
     and part.are_about(cited, left.keys())
   require reason.has(refused) and every at in cited { reason.has(groups.statements[origins[at]]) }
   require every said in reason {

@@ -157,7 +157,7 @@ proof fn some_of_them_can_stand<K: Key + Copy + Owned, L: Key + Copy + Owned>(
 
   statements_stay_true(groups)
   if statements.first() is some(statement) {
-    key = statement.keys()[0]
+    key = statement.subject()
     some_world_merges(groups, key, key, key, key)
   } else {
     prove World<K, L> { things: SpecMap() }.bears_out_all(statements)
