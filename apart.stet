@@ -10,6 +10,7 @@ part reasons
 part recording
 part retiring
 part rules
+part theorems
 part trial
 part wording
 part proofs/citing

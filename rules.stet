@@ -1,5 +1,57 @@
-// The words that the claims on Groups use. None of this is compiled.
+// The words that the claims on Groups and in theorems.stet use. None of this is compiled.
 part of apart
+
+// ---- Keys and their ages ----
+
+pub spec fn Statement.keys(self) -> [K] {
+  match self {
+    :same(a, b) | :different(a, b) => [a, b]
+    :one_of(key, _) => [key]
+  }
+}
+
+// The key whose group a statement is about.
+pub spec fn Statement.subject(self) -> K { @keys()[0] }
+
+// The key has been added, or named by a statement.
+pub spec fn Groups.knows(self, key: K) -> Bool { @keys.has(key) }
+
+pub spec fn Groups.knows_keys_of(self, other: Groups<K, L>) -> Bool {
+  every key: K {
+    if other.knows(key) { @knows(key) }
+  }
+}
+
+// It knows these keys and those that it knew before, and no others.
+pub spec fn Groups.has_learned(self, keys: [K], before: Groups<K, L>) -> Bool {
+  every key: K { @knows(key) == (before.knows(key) or keys.has(key)) }
+}
+
+// Both keys are known, and a became known first.
+pub spec fn Groups.is_older(self, a: K, b: K) -> Bool {
+  @keys.position(a) is some(first) and @keys.position(b) is some(second) and first < second
+}
+
+// No key comes after a newer one, or comes twice.
+pub spec fn Groups.are_oldest_first(self, keys: [K]) -> Bool {
+  every later in 0..keys.size {
+    every at in 0..later { @is_older(keys[at], keys[later]) }
+  }
+}
+
+// The keys that it knew before have kept their places, so any that it has learned come after them.
+pub spec fn Groups.keeps_ages_of(self, before: Groups<K, L>) -> Bool {
+  every key: K {
+    if before.knows(key) { @keys.position(key) == before.keys.position(key) }
+  }
+}
+
+// It knows the same keys, and they have the same ages.
+pub spec fn Groups.has_keys_of(self, other: Groups<K, L>) -> Bool {
+  every key: K { @keys.position(key) == other.keys.position(key) }
+}
+
+// ---- Groups, separations and labels ----
 
 // Two keys are in one group.
 pub spec fn Groups.are_together(self, a: K, b: K) -> Bool {
@@ -60,31 +112,41 @@ pub spec fn Groups.is_refusal_of(self, refusal: Refusal<K, L>, statement: Statem
   refusal.statement == statement and refusal.conflict == @conflict_with(statement)
 }
 
-// The key has been added, or named by a statement.
-pub spec fn Groups.knows(self, key: K) -> Bool { @keys.has(key) }
+// ---- Worlds and reasons ----
 
-pub spec fn Groups.knows_keys_of(self, other: Groups<K, L>) -> Bool {
-  every key: K {
-    if other.knows(key) { @knows(key) }
+// A way that things could really be: for each key, the number of the thing that it stands for, and
+// that thing's label. It has nothing to do with how a Groups is stored.
+pub spec data World<K: Key + Copy + Owned, L: Key + Copy + Owned> { things: SpecMap<K, (Int, L)> }
+
+pub spec fn World.bears_out(self, statement: Statement<K, L>) -> Bool {
+  match statement {
+    :same(a, b) => @agrees(a, b)
+    :different(a, b) => not @agrees(a, b)
+    :one_of(key, labels) => @things.get(key) is some(thing) and labels.has(thing.1)
   }
 }
 
-// It knows these keys and those that it knew before, and no others.
-pub spec fn Groups.has_learned(self, keys: [K], before: Groups<K, L>) -> Bool {
-  every key: K { @knows(key) == (before.knows(key) or keys.has(key)) }
+pub spec fn World.bears_out_all(self, statements: [Statement<K, L>]) -> Bool {
+  every statement in statements { @bears_out(statement) }
 }
 
-// Both keys are known, and a became known first.
-pub spec fn Groups.is_older(self, a: K, b: K) -> Bool {
-  @keys.position(a) is some(first) and @keys.position(b) is some(second) and first < second
-}
+pub spec fn World.agrees(self, a: K, b: K) -> Bool { @things.get(a) == @things.get(b) }
 
-// No key comes after a newer one, or comes twice.
-pub spec fn Groups.are_oldest_first(self, keys: [K]) -> Bool {
-  every later in 0..keys.size {
-    every at in 0..later { @is_older(keys[at], keys[later]) }
+// The reasons are standing statements, and wherever they're all true, this one is false.
+pub spec fn Groups.disproves(self, reasons: [Statement<K, L>], statement: Statement<K, L>) -> Bool {
+  (every reason in reasons { @statements.has(reason) }) and every world: World<K, L> {
+    if every reason in reasons { world.bears_out(reason) } { not world.bears_out(statement) }
   }
 }
+
+// In some world, this statement is true along with every one that stands.
+pub spec fn Groups.could_be_true(self, statement: Statement<K, L>) -> Bool {
+  any world: World<K, L> {
+    world.bears_out(statement) and every said in @statements { world.bears_out(said) }
+  }
+}
+
+// ---- Listing pairs ----
 
 pub spec fn Groups.is_oldest(self, key: K) -> Bool {
   every other: K {
@@ -115,17 +177,83 @@ pub spec fn Groups.skips_no_pair(self, pairs: [(K, K)]) -> Bool {
   }
 }
 
-// The keys that it knew before have kept their places, so any that it has learned come after them.
-pub spec fn Groups.keeps_ages_of(self, before: Groups<K, L>) -> Bool {
-  every key: K {
-    if before.knows(key) { @keys.position(key) == before.keys.position(key) }
+// ---- Taking back ----
+
+// Two statements say the same thing of the same keys.
+pub spec fn Statement.matches(self, other: Statement<K, L>) -> Bool {
+  match (self, other) {
+    (:same(a, b), :same(x, y)) | (:different(a, b), :different(x, y)) =>
+      (a == x and b == y) or (a == y and b == x)
+    (:one_of(key, labels), :one_of(its_key, its_labels)) => key == its_key
+      and every label: L { labels.has(label) == its_labels.has(label) }
+    else => false
   }
 }
 
-// It knows the same keys, and they have the same ages.
-pub spec fn Groups.has_keys_of(self, other: Groups<K, L>) -> Bool {
-  every key: K { @keys.position(key) == other.keys.position(key) }
+// The statement matches one on the list.
+pub spec fn Statement.is_on(self, list: [Statement<K, L>]) -> Bool {
+  any entry in list { @matches(entry) }
 }
+
+// This is the first statement on the list that matches none that stands.
+pub spec fn Groups.is_first_unmatched(
+  self,
+  statement: Statement<K, L>,
+  list: [Statement<K, L>],
+) -> Bool {
+  not statement.is_on(@statements) and any at, entry in list {
+    entry == statement and every earlier in 0..at { list[earlier].is_on(@statements) }
+  }
+}
+
+// ---- Overruling ----
+
+// The statement is a merge that isn't protected.
+pub spec fn Statement.gives_way(self, protected: [Statement<K, L>]) -> Bool {
+  self is :same(_, _) and not @is_on(protected)
+}
+
+// In this world, every standing statement is true, except perhaps for unprotected merges.
+pub spec fn Groups.firm_ones_hold(self, protected: [Statement<K, L>], world: World<K, L>) -> Bool {
+  every said in @statements { said.gives_way(protected) or world.bears_out(said) }
+}
+
+// The statement at this position can't be true along with the overruling one, those that can't give
+// way, and the older ones that were kept.
+pub spec fn Groups.is_in_the_way(
+  self,
+  at: Int,
+  statement: Statement<K, L>,
+  protected: [Statement<K, L>],
+  removed: [Statement<K, L>],
+) -> Bool {
+  0 <= at < @statements.size and every world: World<K, L> {
+    if world.bears_out(statement) and @firm_ones_hold(protected, world) and every older in 0..at {
+      removed.has(@statements[older]) or world.bears_out(@statements[older])
+    } {
+      not world.bears_out(@statements[at])
+    }
+  }
+}
+
+// It's a refusal that a collection could give if it had only the statements that can't give way.
+pub spec fn Groups.is_firm_refusal(
+  self,
+  refusal: Refusal<K, L>,
+  statement: Statement<K, L>,
+  protected: [Statement<K, L>],
+) -> Bool {
+  refusal.statement == statement
+    and @disproves(refusal.because, statement)
+    and (every reason in refusal.because { not reason.gives_way(protected) })
+    and every firm: Groups<K, L> {
+      if firm.statements == @statements.filter(said => not said.gives_way(protected)) {
+        firm.is_refusal_of(refusal, statement)
+      }
+    }
+}
+
+// ---- Reports ----
 
 // The list has just the groups whose keys aren't all together afterward, each once and as its
 // pieces, oldest first.
@@ -169,147 +297,7 @@ pub spec fn Groups.are_pieces(self, pieces: [List<K>], key: K, after: Groups<K, 
     }
 }
 
-pub spec fn Statement.keys(self) -> [K] {
-  match self {
-    :same(a, b) | :different(a, b) => [a, b]
-    :one_of(key, _) => [key]
-  }
-}
-
-// Two statements say the same thing of the same keys.
-pub spec fn Statement.matches(self, other: Statement<K, L>) -> Bool {
-  match (self, other) {
-    (:same(a, b), :same(x, y)) | (:different(a, b), :different(x, y)) =>
-      (a == x and b == y) or (a == y and b == x)
-    (:one_of(key, labels), :one_of(its_key, its_labels)) => key == its_key
-      and every label: L { labels.has(label) == its_labels.has(label) }
-    else => false
-  }
-}
-
-// The statement matches one on the list.
-pub spec fn Statement.is_on(self, list: [Statement<K, L>]) -> Bool {
-  any entry in list { @matches(entry) }
-}
-
-// This is the first statement on the list that matches none that stands.
-pub spec fn Groups.is_first_unmatched(
-  self,
-  statement: Statement<K, L>,
-  list: [Statement<K, L>],
-) -> Bool {
-  not statement.is_on(@statements) and any at, entry in list {
-    entry == statement and every earlier in 0..at { list[earlier].is_on(@statements) }
-  }
-}
-
-// The statement is a merge that isn't protected.
-pub spec fn Statement.gives_way(self, protected: [Statement<K, L>]) -> Bool {
-  self is :same(_, _) and not @is_on(protected)
-}
-
-// Whatever has happened since, every standing statement is still true, and its keys are known.
-pub proof fn statements_stay_true<K: Key + Copy + Owned, L: Key + Copy + Owned>(
-  groups: Groups<K, L>,
-) {
-  claim every statement in groups.statements {
-    match statement {
-      :same(a, b) => groups.are_together(a, b) and groups.knows(a) and groups.knows(b)
-      :different(a, b) => not groups.are_together(a, b) and groups.knows(a) and groups.knows(b)
-      :one_of(key, labels) => groups.knows(key)
-        and any label in labels { groups.may_take(key, label) }
-    }
-  }
-}
-
-// A way that things could really be: for each key, the number of the thing that it stands for, and
-// that thing's label. It has nothing to do with how a Groups is stored.
-pub spec data World<K: Key + Copy + Owned, L: Key + Copy + Owned> { things: SpecMap<K, (Int, L)> }
-
-pub spec fn World.bears_out(self, statement: Statement<K, L>) -> Bool {
-  match statement {
-    :same(a, b) => @agrees(a, b)
-    :different(a, b) => not @agrees(a, b)
-    :one_of(key, labels) => @things.get(key) is some(thing) and labels.has(thing.1)
-  }
-}
-
-pub spec fn World.bears_out_all(self, statements: [Statement<K, L>]) -> Bool {
-  every statement in statements { @bears_out(statement) }
-}
-
-pub spec fn World.agrees(self, a: K, b: K) -> Bool { @things.get(a) == @things.get(b) }
-
-// The reasons are standing statements, and wherever they're all true, this one is false.
-pub spec fn Groups.disproves(self, reasons: [Statement<K, L>], statement: Statement<K, L>) -> Bool {
-  (every reason in reasons { @statements.has(reason) }) and every world: World<K, L> {
-    if every reason in reasons { world.bears_out(reason) } { not world.bears_out(statement) }
-  }
-}
-
-// The reviewer is never asked what already follows: for an undecided pair, either answer fits
-// everything that was said. This also shows that `disproves` isn't true of just any statement.
-pub proof fn either_answer_fits<K: Key + Copy + Owned, L: Key + Copy + Owned>(
-  groups: Groups<K, L>,
-  a: K,
-  b: K,
-) {
-  claim if groups.is_undecided(a, b) {
-    groups.could_be_true(:same(a, b)) and groups.could_be_true(:different(a, b))
-  }
-
-  if groups.is_undecided(a, b) {
-    some_world_merges(groups, a, b, a, b)
-    some_world_merges(groups, a, a, a, b)
-  }
-}
-
-// In some world, this statement is true along with every one that stands.
-pub spec fn Groups.could_be_true(self, statement: Statement<K, L>) -> Bool {
-  any world: World<K, L> {
-    world.bears_out(statement) and every said in @statements { world.bears_out(said) }
-  }
-}
-
-// In this world, every standing statement is true, except perhaps for unprotected merges.
-pub spec fn Groups.firm_ones_hold(self, protected: [Statement<K, L>], world: World<K, L>) -> Bool {
-  every said in @statements { said.gives_way(protected) or world.bears_out(said) }
-}
-
-// The statement at this position can't be true along with the overruling one, those that can't give
-// way, and the older ones that were kept.
-pub spec fn Groups.is_in_the_way(
-  self,
-  at: Int,
-  statement: Statement<K, L>,
-  protected: [Statement<K, L>],
-  removed: [Statement<K, L>],
-) -> Bool {
-  0 <= at < @statements.size and every world: World<K, L> {
-    if world.bears_out(statement) and @firm_ones_hold(protected, world) and every older in 0..at {
-      removed.has(@statements[older]) or world.bears_out(@statements[older])
-    } {
-      not world.bears_out(@statements[at])
-    }
-  }
-}
-
-// It's a refusal that a collection could give if it had only the statements that can't give way.
-pub spec fn Groups.is_firm_refusal(
-  self,
-  refusal: Refusal<K, L>,
-  statement: Statement<K, L>,
-  protected: [Statement<K, L>],
-) -> Bool {
-  refusal.statement == statement
-    and @disproves(refusal.because, statement)
-    and (every reason in refusal.because { not reason.gives_way(protected) })
-    and every firm: Groups<K, L> {
-      if firm.statements == @statements.filter(said => not said.gives_way(protected)) {
-        firm.is_refusal_of(refusal, statement)
-      }
-    }
-}
+// ---- Retiring ----
 
 pub spec fn Statement.names(self, label: L) -> Bool {
   self is :one_of(_, labels) and labels.has(label)
@@ -335,9 +323,6 @@ pub spec fn can_do_without<K: Key + Copy + Owned, L: Key + Copy + Owned>(
     }
   }
 }
-
-// The key whose group a statement is about.
-pub spec fn Statement.subject(self) -> K { @keys()[0] }
 
 // Of the first `count` statements, those about this key's group can't do without the label.
 pub spec fn Groups.runs_out(self, key: K, label: L, count: Int) -> Bool {
@@ -388,22 +373,4 @@ pub spec fn Groups.shows_need(self, needed: NeededLabel<K, L>, label: L) -> Bool
         @runs_out_sooner(reasons[at][0].subject(), reasons[later][0].subject(), label)
       }
     }
-}
-
-// A collection's answers depend only on its standing statements, and not on any that it once had.
-pub proof fn only_standing_statements_count<K: Key + Copy + Owned, L: Key + Copy + Owned>(
-  corrected: Groups<K, L>,
-  fresh: Groups<K, L>,
-) {
-  require corrected.statements == fresh.statements
-  claim corrected.has_groups_of(fresh)
-  claim every key: K, label: L { corrected.may_take(key, label) == fresh.may_take(key, label) }
-  claim every a: K, b: K { corrected.is_undecided(a, b) == fresh.is_undecided(a, b) }
-  claim every statement: Statement<K, L> {
-    corrected.conflict_with(statement) == fresh.conflict_with(statement)
-  }
-
-  joins_nothing_new(corrected, fresh)
-  joins_nothing_new(fresh, corrected)
-  prove every a: K, b: K { corrected.are_separated(a, b) == fresh.are_separated(a, b) }
 }
