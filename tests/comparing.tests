@@ -1,10 +1,12 @@
 // Makes a call on both the package and the model, and compares what they do.
-import ../apart { Groups, NeededLabel, Refusal, Report, Unmatched, UnusedLabel }
+import ../apart { Groups, NeededLabel, Refusal, Unmatched, UnusedLabel }
 import ./drawing { Call, picked }
 import ./model {
-  Model, Said, conflict, group, keys_of, label_count, leaves_no_label, matches, shared_labels,
-  struck, stuck_groups, verdict,
+  Model, Said, conflict, group, is_needed, is_unused, keys_of, label_count, shared_labels,
+  stuck_groups, verdict,
 }
+
+// ---- Reasons ----
 
 // Reasons have to be earlier statements, and to be enough by themselves, with none to spare.
 fn expect_justified(said: [Said], statement: Said, because: [Said]) {
@@ -32,11 +34,13 @@ fn expect_in_reading_order(statement: Said, because: [Said]) {
 // A reason has to be some of these statements in order, and to be enough, with none to spare.
 fn expect_reason_to_keep(said: [Said], label: Int, because: [Said]) {
   expect because == Set.of(said).keys().filter(it => because.has(it))
-  expect leaves_no_label(struck(because, label))
+  expect is_needed(because, label)
   for at in 0..because.size {
-    expect not leaves_no_label(struck(because[..at] + because[at + 1..], label))
+    expect not is_needed(because[..at] + because[at + 1..], label)
   }
 }
+
+// ---- Questions ----
 
 fn expect_pair_agrees(groups: Groups<Int, Int>, said: [Said], a: Int, b: Int) {
   because = groups.explain(a, b)
@@ -91,6 +95,8 @@ fn expect_same_as_new(groups: Groups<Int, Int>, model: Model) {
   expect_same_answers(groups, made_of(model.known, model.said))
 }
 
+// ---- Calls that change a collection ----
+
 // Records a statement, or else returns its refusal.
 pub fn refusal_if_any(edit groups: Groups<Int, Int>, statement: Said) -> Refusal<Int, Int>? {
   groups.record(statement) catch refusal { return refusal }
@@ -106,24 +112,20 @@ fn record_in_both(edit groups: Groups<Int, Int>, edit model: Model, statement: S
     expect_justified(model.said, statement, refused.because)
     expect groups.statements == before.statements and groups.all() == before.all()
   } else {
-    model.said.push(statement)
-    for key in keys_of(statement) { model.known.push_unique(key) }
+    model.record(statement)
   }
 
   for key in keys_of(statement) { expect_key_agrees(groups, model, key) }
 }
 
 fn take_back_in_both(edit groups: Groups<Int, Int>, edit model: Model, listed: [Said]) {
-  if listed.first_where(entry => not model.said.any(it => matches(entry, it))) is some(statement) {
+  if model.first_unmatched(listed) is some(statement) {
     expect groups.preview_take_back(listed) fails Unmatched { statement }
     expect groups.take_back(listed) fails Unmatched { statement }
   } else {
-    removed = model.said.filter(it => listed.any(entry => matches(entry, it)))
-    standing = model.said.filter(it => not listed.any(entry => matches(entry, it)))
-    report = Report { removed, splits: model.splits(standing) }
+    report = model.take_back(listed)
     expect groups.preview_take_back(listed) == report
     expect groups.take_back(listed) == report
-    model.said = standing
   }
 
   expect_same_as_new(groups, model)
@@ -151,28 +153,14 @@ fn overrule_in_both(
   statement: Said,
   protected: [Said],
 ) {
-  firm =
-    model.said.filter(it => it is not :same(_, _) or protected.any(entry => matches(entry, it)))
+  firm = model.firm(protected)
   if conflict(firm, statement) is not none {
     expect_overruling_refused(edit groups, firm, statement, protected)
   } else {
-    var kept = firm + [statement], standing = List<Said>(), removed = List<Said>()
-    for said in model.said {
-      if firm.has(said) or conflict(kept, said) is none {
-        kept.push(said)
-        standing.push(said)
-      } else {
-        removed.push(said)
-      }
-    }
-
-    standing.push(statement)
-    report = Report { removed, splits: model.splits(standing) }
+    report = model.overrule(statement, protected)
     expect groups.preview_overrule(statement, protected) == report
     expect groups.overrule(statement, protected) == report
-    for merge in removed { expect groups.record(merge) fails _ }
-    model.said = standing
-    for key in keys_of(statement) { model.known.push_unique(key) }
+    for merge in report.removed { expect groups.record(merge) fails _ }
   }
 
   expect_same_as_new(groups, model)
@@ -190,14 +178,13 @@ fn expect_needed(edit groups: Groups<Int, Int>, said: [Said], label: Int) {
 }
 
 fn retire_in_both(edit groups: Groups<Int, Int>, edit model: Model, label: Int) {
-  standing = struck(model.said, label)
-  if standing == model.said {
+  if is_unused(model.said, label) {
     expect groups.retire(label) fails UnusedLabel { label }
-  } else if leaves_no_label(standing) {
+  } else if is_needed(model.said, label) {
     expect_needed(edit groups, model.said, label)
   } else {
-    expect groups.retire(label) == model.said.filter(it => not standing.has(it))
-    model.said = standing
+    changed = model.retire(label)
+    expect groups.retire(label) == changed
   }
 
   expect_same_as_new(groups, model)
@@ -212,7 +199,7 @@ pub fn call_both(edit groups: Groups<Int, Int>, edit model: Model, call: Call) {
     :retire(label) => retire_in_both(edit groups, edit model, label)
     :add(key) => {
       groups.add(key)
-      model.known.push_unique(key)
+      model.add(key)
       expect_key_agrees(groups, model, key)
     }
   }

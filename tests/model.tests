@@ -1,6 +1,6 @@
 // A slow model of the rules, which works everything out afresh from the statements. It calls none
 // of the package's code, so that one slip can't change both.
-import ../apart { Conflict, Statement, Verdict }
+import ../apart { Conflict, Report, Statement, Verdict }
 
 pub type Said = Statement<Int, Int>
 
@@ -9,6 +9,8 @@ pub data Model { said: List<Said> = [], known: List<Int> = [] }
 
 // Restrictions only name labels below this, so it stands for every label that none of them names.
 pub const label_count = 6
+
+// ---- What follows from some statements ----
 
 // The keys that some merges connect to a key.
 pub fn group(said: [Said], key: Int) -> Set<Int> {
@@ -59,6 +61,8 @@ pub fn verdict(said: [Said], a: Int, b: Int) -> Verdict {
   if conflict(said, :same(a, b)) is none { :undecided } else { :different }
 }
 
+// ---- Listing ----
+
 // The keys in a key's group, oldest first.
 pub fn Model.members(self, key: Int) -> List<Int> {
   keys = group(@said, key)
@@ -81,7 +85,19 @@ pub fn Model.undecided(self) -> List<(Int, Int)> {
   pairs
 }
 
-pub fn matches(first: Said, second: Said) -> Bool {
+// ---- Recording ----
+
+pub fn Model.add(edit self, key: Int) { @known.push_unique(key) }
+
+// Takes a statement that has no conflict.
+pub fn Model.record(edit self, statement: Said) {
+  @said.push(statement)
+  for key in keys_of(statement) { @add(key) }
+}
+
+// ---- Correcting ----
+
+fn matches(first: Said, second: Said) -> Bool {
   match (first, second) {
     (:same(a, b), :same(x, y)) | (:different(a, b), :different(x, y)) =>
       Set.of([a, b]) == Set.of([x, y])
@@ -91,8 +107,45 @@ pub fn matches(first: Said, second: Said) -> Bool {
   }
 }
 
+fn is_on(statement: Said, list: [Said]) -> Bool { list.any(entry => matches(entry, statement)) }
+
+// Taking back fails at this statement, if there is one.
+pub fn Model.first_unmatched(self, listed: [Said]) -> Said? {
+  listed.first_where(entry => not is_on(entry, @said))
+}
+
+pub fn Model.take_back(edit self, listed: [Said]) -> Report<Int, Int> {
+  standing = @said.filter(it => not is_on(it, listed))
+  report = Report { removed: @said.filter(it => is_on(it, listed)), splits: @splits(standing) }
+  @said = standing
+  report
+}
+
+// The statements that can't give way. Overruling is refused if it conflicts with these.
+pub fn Model.firm(self, protected: [Said]) -> List<Said> {
+  @said.filter(it => it is not :same(_, _) or is_on(it, protected))
+}
+
+pub fn Model.overrule(edit self, statement: Said, protected: [Said]) -> Report<Int, Int> {
+  firm = @firm(protected)
+  var kept = firm + [statement], standing = List<Said>(), removed = List<Said>()
+  for said in @said {
+    if firm.has(said) or conflict(kept, said) is none {
+      kept.push(said)
+      standing.push(said)
+    } else {
+      removed.push(said)
+    }
+  }
+
+  report = Report { removed, splits: @splits(standing + [statement]) }
+  @said = standing
+  @record(statement)
+  report
+}
+
 // The pieces of each group that falls apart if only these statements stand.
-pub fn Model.splits(self, standing: [Said]) -> List<List<List<Int>>> {
+fn Model.splits(self, standing: [Said]) -> List<List<List<Int>>> {
   var splits = List<List<List<Int>>>()
   for keys in @all() {
     pieces = Model { said: standing, known: keys }.all()
@@ -102,7 +155,9 @@ pub fn Model.splits(self, standing: [Said]) -> List<List<List<Int>>> {
   splits
 }
 
-pub fn struck(said: [Said], label: Int) -> List<Said> {
+// ---- Retiring ----
+
+fn struck(said: [Said], label: Int) -> List<Said> {
   var standing = copy said
   for edit statement in standing {
     if edit statement is :one_of(_, labels) { labels.retain(it => it != label) }
@@ -111,8 +166,20 @@ pub fn struck(said: [Said], label: Int) -> List<Said> {
   standing.filter(it => it is not :one_of(_, []))
 }
 
-pub fn leaves_no_label(said: [Said]) -> Bool {
+fn leaves_no_label(said: [Said]) -> Bool {
   said.any(it => shared_labels(said, group(said, keys_of(it)[0])).is_empty())
+}
+
+// Retiring fails if the label is unused, or else if it's needed.
+pub fn is_unused(said: [Said], label: Int) -> Bool { struck(said, label) == said }
+
+pub fn is_needed(said: [Said], label: Int) -> Bool { leaves_no_label(struck(said, label)) }
+
+pub fn Model.retire(edit self, label: Int) -> List<Said> {
+  standing = struck(@said, label)
+  changed = @said.filter(it => not standing.has(it))
+  @said = standing
+  changed
 }
 
 // For each group that runs out of labels, in the order in which they do, its statements until then.
@@ -121,7 +188,7 @@ pub fn stuck_groups(said: [Said], label: Int) -> List<List<Said>> {
   for at, statement in said {
     keys = group(said, keys_of(statement)[0])
     so_far = said[..at + 1].filter(it => keys_of(it).all(key => keys.has(key)))
-    if not stuck_keys.has_any(keys) and leaves_no_label(struck(so_far, label)) {
+    if not stuck_keys.has_any(keys) and is_needed(so_far, label) {
       stuck.push(so_far)
       stuck_keys.add_all(keys)
     }
