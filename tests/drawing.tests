@@ -2,6 +2,7 @@
 import random
 import ./model { Said, label_count }
 
+// A call on any keys and labels. Every review is run as a list of these.
 pub type Call =
   | add(Int)
   | record(Said)
@@ -29,9 +30,14 @@ fn reworded(statement: Said) -> Said {
   }
 }
 
+// ---- Calls that Stet generates ----
+
 type SmallKey = Int where 0 <= it < 5
 type Label = Int where 0 <= it < label_count
 
+// Stet generates a value from its type alone, and the Ints of a Call would seldom meet, or be
+// labels that the model knows. So it generates these, with few keys and labels, and each becomes a
+// Call.
 pub type Step =
   | add(SmallKey)
   | same(SmallKey, SmallKey)
@@ -56,31 +62,95 @@ pub fn call_of(step: Step) -> Call {
   }
 }
 
-pub fn drawn_statement(edit rng: random.Rng, key_count: Int) -> Said {
-  a = rng.below(key_count)
-  match rng.below(6) {
-    0 => :different(a, rng.below(key_count))
-    1 => :one_of(a, List.filled_by(rng.below(5), _ => rng.below(4)))
-    else => :same(a, rng.below(key_count))
-  }
+// ---- Calls that are drawn from a seed ----
+
+// How often each kind of statement is drawn, and what a restriction names.
+pub data Mix {
+  merges: Int,
+  separations: Int,
+  restrictions: Int,
+  // A restriction draws from the fewest to the most labels, which are below `pool` and may repeat.
+  fewest_labels: Int,
+  most_labels: Int,
+  pool: Int = label_count,
+  always_named: List<Int> = [],
+}
+
+// Restrictions are short, so they often clash, and some are empty.
+const mostly_merges = Mix {
+  merges: 4,
+  separations: 1,
+  restrictions: 1,
+  fewest_labels: 0,
+  most_labels: 4,
+  pool: 4,
+}
+
+// Groups lose their labels a few at a time.
+pub const long_restrictions = Mix {
+  merges: 4,
+  separations: 1,
+  restrictions: 3,
+  fewest_labels: label_count + 1,
+  most_labels: label_count + 1,
+}
+
+const only_restrictions = Mix {
+  merges: 0,
+  separations: 0,
+  restrictions: 1,
+  fewest_labels: 1,
+  most_labels: label_count,
+}
+
+// Every restriction names the label 0, so several groups often need it, and some in several ways.
+pub const one_common_label = Mix {
+  merges: 2,
+  separations: 1,
+  restrictions: 5,
+  fewest_labels: 0,
+  most_labels: label_count - 1,
+  always_named: [0],
+}
+
+pub fn drawn_statement(edit rng: random.Rng, key_count: Int, mix: Mix) -> Said {
+  key = rng.below(key_count)
+  kind = rng.below(mix.merges + mix.separations + mix.restrictions)
+  if kind < mix.merges { return :same(key, rng.below(key_count)) }
+  if kind < mix.merges + mix.separations { return :different(key, rng.below(key_count)) }
+  size = mix.fewest_labels + rng.below(mix.most_labels - mix.fewest_labels + 1)
+  :one_of(key, List.filled_by(size, _ => rng.below(mix.pool)) + mix.always_named)
 }
 
 pub fn drawn_picks(edit rng: random.Rng, key_count: Int) -> List<Pick> {
   List.filled_by(rng.below(5), _ => match rng.below(7) {
-    0 => :given(drawn_statement(edit rng, key_count))
+    0 => :given(drawn_statement(edit rng, key_count, mostly_merges))
     1..=3 => :standing(rng.below(1_000))
     else => :reworded(rng.below(1_000))
   })
 }
 
+fn drawn_overruling(edit rng: random.Rng, key_count: Int) -> Call {
+  :overrule(drawn_statement(edit rng, key_count, mostly_merges), drawn_picks(edit rng, key_count))
+}
+
+// A third of these are corrections, and none retires a label.
+pub fn drawn_correcting_call(edit rng: random.Rng, key_count: Int) -> Call {
+  match rng.below(12) {
+    0 => :add(rng.below(key_count))
+    1 => :take_back(drawn_picks(edit rng, key_count))
+    2..=4 => drawn_overruling(edit rng, key_count)
+    else => :record(drawn_statement(edit rng, key_count, mostly_merges))
+  }
+}
+
 // There are many restrictions, so that a group is often down to the label that's being retired.
-pub fn drawn_call(edit rng: random.Rng, key_count: Int) -> Call {
-  labels = List.filled_by(1 + rng.below(label_count), _ => rng.below(label_count))
+pub fn drawn_retiring_call(edit rng: random.Rng, key_count: Int) -> Call {
   match rng.below(12) {
     0 => :take_back(drawn_picks(edit rng, key_count))
-    1 => :overrule(drawn_statement(edit rng, key_count), drawn_picks(edit rng, key_count))
+    1 => drawn_overruling(edit rng, key_count)
     2..=3 => :retire(rng.below(label_count))
-    4..=7 => :record(:one_of(rng.below(key_count), labels))
-    else => :record(drawn_statement(edit rng, key_count))
+    4..=7 => :record(drawn_statement(edit rng, key_count, only_restrictions))
+    else => :record(drawn_statement(edit rng, key_count, mostly_merges))
   }
 }

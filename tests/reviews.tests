@@ -2,8 +2,11 @@
 import random
 import ../apart { Groups }
 import ./comparing { call_both, expect_agreement, expect_same_answers, made_of, refusal_if_any }
-import ./drawing { Call, Step, call_of, drawn_call, drawn_picks, drawn_statement }
-import ./model { Model, label_count }
+import ./drawing {
+  Call, Step, call_of, drawn_correcting_call, drawn_picks, drawn_retiring_call, drawn_statement,
+  long_restrictions, one_common_label,
+}
+import ./model { Model }
 
 test "a few keys agree with the model" (steps: List<Step>) {
   expect_agreement(steps.map(call_of), 5)
@@ -14,14 +17,7 @@ test "longer reviews agree with the model" {
   key_count = 20
   var rng = random.new(each(0..60)), calls = List<Call>()
   for _ in 0..45 {
-    a = rng.below(key_count)
-    b = rng.below(key_count)
-    labels = List.filled_by(label_count + 1, _ => rng.below(label_count))
-    calls.push(:record(match rng.below(8) {
-      0 => :different(a, b)
-      1..=3 => :one_of(a, labels)
-      else => :same(a, b)
-    }))
+    calls.push(:record(drawn_statement(edit rng, key_count, long_restrictions)))
 
     // No statement names the last few keys, so they're only known if they're added.
     if rng.below(4) == 0 { calls.push(:add(rng.below(key_count + 3))) }
@@ -32,54 +28,38 @@ test "longer reviews agree with the model" {
 
 test "reviews with corrections agree with the model" {
   key_count = each(4, 8, 14)
-  var rng = random.new(each(0..30)), calls = List<Call>()
-  for _ in 0..60 {
-    calls.push(match rng.below(12) {
-      0 => :add(rng.below(key_count))
-      1 => :take_back(drawn_picks(edit rng, key_count))
-      2..=4 => :overrule(drawn_statement(edit rng, key_count), drawn_picks(edit rng, key_count))
-      else => :record(drawn_statement(edit rng, key_count))
-    })
-  }
-
-  expect_agreement(calls, key_count)
+  var rng = random.new(each(0..30))
+  expect_agreement(List.filled_by(60, _ => drawn_correcting_call(edit rng, key_count)), key_count)
 }
 
 test "reviews that retire labels agree with the model" {
   key_count = each(3, 8, 14)
   var rng = random.new(each(0..30))
-  expect_agreement(List.filled_by(60, _ => drawn_call(edit rng, key_count)), key_count)
+  expect_agreement(List.filled_by(60, _ => drawn_retiring_call(edit rng, key_count)), key_count)
 }
 
 test "a copy that's made at any point answers as the original does, also after the same calls" {
   key_count = each(3, 8, 14)
   var rng = random.new(each(0..10)), groups = Groups<Int, Int>.new(), model = Model {}
   for _ in 0..rng.below(40) {
-    call_both(edit groups, edit model, drawn_call(edit rng, key_count))
+    call_both(edit groups, edit model, drawn_retiring_call(edit rng, key_count))
   }
 
   var restored = made_of(groups.keys(), groups.statements)
   var its_model = copy model
   for _ in 0..15 {
     expect_same_answers(restored, groups)
-    call = drawn_call(edit rng, key_count)
+    call = drawn_retiring_call(edit rng, key_count)
     call_both(edit groups, edit model, call)
     call_both(edit restored, edit its_model, call)
   }
 }
 
-// Every restriction names the label, so several groups often need it, and some in several ways.
 test "retiring a label that many groups need agrees with the model" {
   key_count = each(6, 12, 18)
   var rng = random.new(each(0..30)), calls = List<Call>()
   for _ in 0..2 * key_count {
-    (a, b) = (rng.below(key_count), rng.below(key_count))
-    labels = List.filled_by(rng.below(label_count), _ => rng.below(label_count)) + [0]
-    calls.push(:record(match rng.below(8) {
-      0 => :different(a, b)
-      1..=2 => :same(a, b)
-      else => :one_of(a, labels)
-    }))
+    calls.push(:record(drawn_statement(edit rng, key_count, one_common_label)))
   }
 
   for _ in 0..2 {
