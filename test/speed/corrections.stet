@@ -2,7 +2,7 @@
 // it.
 import apart { Groups }
 import random
-import ./timing { Said, verify_correction }
+import ./timing { Said, span, verify_correction }
 
 pub fn verify_all(edit rng: random.Rng) {
   ladder()
@@ -55,7 +55,7 @@ fn restrictions_on_one_key() {
 // Many merges are in the way of a restriction, and it takes a pass over many labels to see that.
 fn repeated_clash() {
   count = 30_000
-  labels = List.filled_by(count, label => label)
+  labels = span(0, count)
   var statements: List<Said> = [:one_of(0, labels), :one_of(-1, labels.map(label => -label))]
   for key in 1..=count { statements.extend([:same(-key, -key - 1), :same(0, -key)]) }
   verify_correction("overruling merges of clashing groups", statements, (edit groups) => {

@@ -1,4 +1,10 @@
-// Times `undecided`.
+// Times `undecided`. A shape adds up its baseline from these parts:
+// - Recording the statements, since a listing may pass over them all.
+// - `classifying` the pairs, which pays for the length of the answer. A shape that asks for few
+//   pairs goes without it.
+// - `filing` the labels, which listing has to do if groups with many labels share none. A shape
+//   goes without it if it has too few labels for that to matter, or if all of its groups plainly
+//   share one, so that filing them would be a waste.
 import apart { Groups }
 import random
 import ./timing { Said, recorded, span, time_of, verify_time }
@@ -43,20 +49,31 @@ fn filing(groups: Groups<Int, Int>) -> Duration {
   })
 }
 
-// Checks that a collection lists these pairs, or the first half of them. The time that it takes to
-// classify them is added to the baseline.
-fn verify_listing(what: Str, groups: Groups<Int, Int>, baseline: Duration, pairs: [(Int, Int)]) {
-  reading = time_of(() => {
+// Returns how long it takes to check that each of these pairs is undecided.
+fn classifying(groups: Groups<Int, Int>, pairs: [(Int, Int)]) -> Duration {
+  time_of(() => {
     if pairs.any(((a, b)) => groups.classify(a, b) != :undecided) { panic("a pair is wrong") }
   })
+}
 
-  half = pairs[..pairs.size / 2]
-  verify_time(what, baseline + reading, () => {
+// Checks that a collection lists these pairs in time, and the first half of them too.
+fn verify_listing(what: Str, groups: Groups<Int, Int>, baseline: Duration, pairs: [(Int, Int)]) {
+  verify_time(what, baseline, () => {
     if groups.undecided() != pairs { panic("{what} gave the wrong pairs") }
   })
 
-  verify_time(what, baseline + reading, () => {
+  half = pairs[..pairs.size / 2]
+  verify_time(what, baseline, () => {
     if groups.undecided(limit: half.size) != half { panic("{what} gave the wrong batch") }
+  })
+}
+
+// Asks for the first pair so often that a pass over its groups' labels would show.
+fn verify_first_pair(what: Str, groups: Groups<Int, Int>, baseline: Duration) {
+  verify_time(what, baseline, () => {
+    for _ in 0..1_000 {
+      if groups.undecided(limit: 1) != [(0, 1)] { panic("the first pair is wrong") }
+    }
   })
 }
 
@@ -93,7 +110,8 @@ fn drawn_labels(edit rng: random.Rng, key_count: Int, labels_per_key: Int, pool:
 
   (groups, recording) = recorded(statements)
   what = "listing pairs of {key_count} keys with {labels_per_key} labels each, out of {pool}"
-  verify_listing(what, groups, recording, groups.undecided())
+  pairs = groups.undecided()
+  verify_listing(what, groups, recording + classifying(groups, pairs), pairs)
 }
 
 // How the keys' labels overlap.
@@ -130,23 +148,14 @@ fn drawn_layout(edit rng: random.Rng, layout: Layout, label_count: Int, place_co
 
   // `classify` may pass over the labels for each pair, so it would be too kind a baseline.
   (unlabeled, _) = recorded(List.filled_by(statements.size, key => :same(key, key)))
-  reading = time_of(() => {
-    if pairs.any(((a, b)) => unlabeled.classify(a, b) != :undecided) { panic("a pair is wrong") }
-  })
-
+  baseline = recording + filing(groups) + classifying(unlabeled, pairs)
   what = "listing {layout} of {label_count} labels in {place_count} places"
-  verify_time(what, recording + filing(groups) + reading, () => { _ = groups.undecided() })
+  verify_time(what, baseline, () => { _ = groups.undecided() })
 }
 
 // Each record is restricted to its postcode, which only three others have.
 fn postcodes() {
-  var groups = Groups<Int, Int>.new()
-  recording = time_of(() => {
-    for key in 0..20_000 {
-      groups.restrict(key, [key / 4]) catch _ { panic("it was refused") }
-    }
-  })
-
+  (groups, recording) = recorded(List.filled_by(20_000, key => :one_of(key, [key / 4])))
   verify_time("listing pairs by postcode", recording, () => {
     if groups.undecided().size != 30_000 { panic("the pairs are wrong") }
   })
@@ -159,7 +168,7 @@ fn districts(postcode_count: Int) {
   pairs = pairs_where(10_000, (older, newer) => older % 100 == newer % 100)
   (groups, recording) = recorded(statements)
   what = "listing districts of {postcode_count} postcodes"
-  verify_listing(what, groups, recording + filing(groups), pairs)
+  verify_listing(what, groups, recording + filing(groups) + classifying(groups, pairs), pairs)
 
   for (a, b) in pairs[..pairs.size - 99] { statements.push(:different(a, b)) }
   (reviewed, reviewing) = recorded(statements)
@@ -172,7 +181,8 @@ fn districts(postcode_count: Int) {
 fn sliding_years() {
   (groups, recording) = recorded(List.filled_by(10_000, key => :one_of(key, span(4 * key, 365))))
   pairs = pairs_where(10_000, (older, newer) => newer - older <= 91)
-  verify_listing("listing years that overlap", groups, recording + filing(groups), pairs)
+  baseline = recording + filing(groups) + classifying(groups, pairs)
+  verify_listing("listing years that overlap", groups, baseline, pairs)
 }
 
 fn no_label_shared() {
@@ -184,12 +194,9 @@ fn no_label_shared() {
 fn every_label_shared() {
   (groups, recording) = recorded(List.filled_by(2_000, key => :one_of(key, span(0, 1_000))))
   pairs = pairs_where(2_000, (_, _) => true)
-  verify_listing("listing keys that share every label", groups, recording, pairs)
-  verify_time("asking for the first of many pairs", recording, () => {
-    for _ in 0..1_000 {
-      if groups.undecided(limit: 1) != [(0, 1)] { panic("the first pair is wrong") }
-    }
-  })
+  baseline = recording + classifying(groups, pairs)
+  verify_listing("listing keys that share every label", groups, baseline, pairs)
+  verify_first_pair("asking for the first of many pairs", groups, recording)
 }
 
 // The keys share most of their labels, on lists of many lengths. The shorter lists are filed
@@ -198,21 +205,19 @@ fn ragged_lists(edit rng: random.Rng) {
   statements: List<Said> =
     List.filled_by(3_000, key => :one_of(key, span(rng.below(20), 500 + rng.below(1_500))))
   (groups, recording) = recorded(statements)
-  verify_listing("listing ragged lists", groups, recording, pairs_where(3_000, (_, _) => true))
+  pairs = pairs_where(3_000, (_, _) => true)
+  verify_listing("listing ragged lists", groups, recording + classifying(groups, pairs), pairs)
 }
 
-// The first pair doesn't take a pass over its groups' labels.
+// There are just two groups, which have very many labels.
 fn first_question() {
-  labels = List.filled_by(100_000, label => label)
+  labels = span(0, 100_000)
   (groups, recording) = recorded([:one_of(0, labels), :one_of(1, labels)])
-  verify_time("asking for the first pair", recording, () => {
-    for _ in 0..1_000 {
-      if groups.undecided(limit: 1) != [(0, 1)] { panic("the first pair is wrong") }
-    }
-  })
+  verify_first_pair("asking for the first pair", groups, recording)
 }
 
 // If groups plainly share a label, asking one question at a time doesn't pass over their others.
+// So this shape's baseline is the same review with just one label.
 fn one_at_a_time() {
   review = time_of(() => separate_all(1))
   verify_time("asking one question at a time", review, () => separate_all(2_000))

@@ -1,6 +1,6 @@
 // Times `explain`, and finding a refusal's reasons. The baseline is recording the statements.
 import random
-import ./timing { Said, recorded, verify_time }
+import ./timing { Said, recorded, span, verify_time }
 
 pub fn verify_all(edit rng: random.Rng) {
   for reach in [1, 3, 1_000] {
@@ -16,7 +16,7 @@ type Order = forward | backward | shuffled
 // Restrictions all over it leave only the label 0, which the key -1 doesn't have.
 fn drawn_tree(edit rng: random.Rng, reach: Int, order: Order) {
   size = 100_000
-  all = List.filled_by(500, label => label)
+  all = span(0, 500)
   var statements = List<Said>()
   for key in 1..size {
     statements.push(:same(key, key - 1 - rng.below(min(key, reach))))
@@ -51,7 +51,7 @@ fn drawn_tree(edit rng: random.Rng, reach: Int, order: Order) {
 // Each of many restrictions takes away one label, and they're all at the far end of a long chain.
 fn far_restrictions() {
   length = 100_000
-  all = List.filled_by(400, label => label)
+  all = span(0, 400)
   var statements: List<Said> = List.filled_by(length, key => :same(key, key + 1))
   for label in all {
     key = if label == 0 { -1 } else { length - label }

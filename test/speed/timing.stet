@@ -4,8 +4,8 @@ import apart { Groups, Statement }
 
 pub type Said = Statement<Int, Int>
 
-// A question that's in order takes up to about twice its baseline, and a correction five times. The
-// rest is left for noise.
+// Listing and correcting have both been measured at up to five times their baselines. The rest is
+// left for noise.
 const slack = 10
 
 pub fn time_of(work: fn()) -> Duration {
@@ -50,4 +50,5 @@ pub fn verify_correction(
   panic("{what} took over {ratio} times as long as recording")
 }
 
+// Returns `count` numbers in a row.
 pub fn span(first: Int, count: Int) -> List<Int> { List.filled_by(count, at => first + at) }
