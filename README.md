@@ -1,56 +1,73 @@
 # apart
-Disjoint sets that also record which keys must differ and which labels each group may take. Tell it
-that two keys are the same, that two are different, or that a key has one of some labels. It says
-whether any pair is the same, different or undecided, and which of your statements make it so. It
-suits a reviewer who is sorting duplicates, and shouldn't be asked what already follows. A slip can
-be taken back, wrong merges can be overruled, and a label can be retired.
+This Stet package keeps track of a review of duplicate records. You tell it that two records are the
+same, that two are different, or that a record has one of some labels, such as person or company. It
+works out what follows, so the reviewer is only asked about pairs that are still open. It refuses an
+answer that contradicts earlier ones, and says which. A slip can be taken back, wrong merges can be
+overruled, and a label can be retired.
 
-Add it with `stet add PATH/TO/THIS/FOLDER dedupe/apart`, and then:
+It's proved that its answers follow from what you said, and that it lists every open pair and no
+other. Its speed, its printing and its choice among several reasons are only tested. The details are
+under [What's proved](#whats-proved) and [What's only tested](#whats-only-tested).
+
+## Running a review
+A record goes by its *key*, such as a name or an id. Keys that are the same make a *group*. Each
+thing that you say is a *statement*, which is a merge, a separation or a restriction to some labels.
+
+Make a program, and add this package to it:
+
+```sh
+stet new review tool empty
+cd review
+stet add PATH/TO/THIS/FOLDER dedupe/apart
+```
+
+Put this in src/main.stet:
 
 ```stet
 import dedupe/apart { Groups }
 
+// Stands in for the reviewer, who knows that only these two records are duplicates.
+fn reviewer_says_same(a: Text, b: Text) -> Bool { a == "Ann Lee" and b == "A. Lee" }
+
 fn main() {
-  var book = Groups<Text, Text>.new()  // The types of the keys and of the labels.
-  book.merge("Ann Lee", "A. Lee")
-  book.separate("A. Lee", "Anna Lee")
-  book.restrict("Ann Lee", ["person"])
+  // Add the records. The two types are those of the keys and of the labels.
+  var book = Groups<Text, Text>.new()
+  for name in ["Ann Lee", "A. Lee", "Anna Lee", "Lee & Co"] { book.add(name) }
+  book.restrict("A. Lee", ["person"])
   book.restrict("Lee & Co", ["company", "charity"])
 
-  Console.print("{book.classify("Ann Lee", "Anna Lee")}")
-  for reason in book.explain("Ann Lee", "Anna Lee") { Console.print("  {reason}") }
-  for (a, b) in book.undecided() { Console.print("Is {a} the same as {b}?") }
-
-  book.merge("A. Lee", "Lee & Co") catch refusal {
-    Console.print("Refused:")
-    for reason in refusal.because { Console.print("  {reason}") }
+  // Ask about one open pair at a time, and record each answer.
+  while book.undecided(limit: 1) is [(a, b)] {
+    is_same = reviewer_says_same(a, b)
+    Console.print("Is {a} the same as {b}? {if is_same { "Yes." } else { "No." }}")
+    if is_same { book.merge(a, b) } else { book.separate(a, b) }
   }
 
-  // A. Lee really is the firm, so the merge that's in the way has to go.
-  report = book.overrule(:same("A. Lee", "Lee & Co"))
-  for statement in report.removed { Console.print("Overruled: {statement}") }
-  for pieces in report.splits { Console.print("Unmerge: {pieces}") }
+  // Read off the groups.
+  for group in book.all() { Console.print("Group: {group.join(", ")}") }
 
-  for statement in book.take_back([:different("Anna Lee", "A. Lee")]).removed {
-    Console.print("Taken back: {statement}")
-  }
+  Console.print("Nobody was asked about Ann Lee and Lee & Co, because:")
+  for reason in book.explain("Ann Lee", "Lee & Co") { Console.print("  {reason}") }
 }
 ```
+
+Then `stet run` prints the following. Four records make six pairs, but three answers settle them
+all.
+
 ```text
-different
+Is Ann Lee the same as A. Lee? Yes.
+Is Ann Lee the same as Anna Lee? No.
+Is Anna Lee the same as Lee & Co? No.
+Group: Ann Lee, A. Lee
+Group: Anna Lee
+Group: Lee & Co
+Nobody was asked about Ann Lee and Lee & Co, because:
   Ann Lee is the same as A. Lee
-  A. Lee is different from Anna Lee
-Is Anna Lee the same as Lee & Co?
-Refused:
-  Ann Lee is the same as A. Lee
-  Ann Lee is one of [person]
+  A. Lee is one of [person]
   Lee & Co is one of [company, charity]
-Overruled: Ann Lee is the same as A. Lee
-Unmerge: [["Ann Lee"], ["A. Lee"]]
-Taken back: A. Lee is different from Anna Lee
 ```
 
-[demo/main.stet](demo/main.stet) runs a whole review, one question at a time, and then corrects it.
+For a longer review that's then corrected, run `stet run demo/main.stet` in this folder.
 
 ## Calls
 Keys and labels can be of any type that a Map can have as a key, and that owns its data.
@@ -75,18 +92,37 @@ Keys and labels can be of any type that a Map can have as a key, and that owns i
 | `keys()` | Lists every known key once, oldest first. |
 | `statements` | Holds every statement that stands, in order. |
 
-A refused statement fails with a `Refusal`. That has the `statement`, the kind of `conflict`, and in
-`because` the earlier statements that it contradicts. Statements and failures print in plain words.
-A label that's empty, or has a comma, a square bracket or a double quote, prints in double quotes,
-with a backslash before each double quote or backslash inside: `a is one of ["x, y", z]`.
-
 A label is a kind, and not a name, so two different groups may take the same one.
 
-To restore a review, save `keys()` and `statements`. Then `add` the keys to a new collection and
-`record` the statements, each in order. The copy answers as the original does, also after the same
-later calls.
+## Refusals and corrections
+A refused statement fails with a `Refusal`, and changes nothing. That has the `statement`, the kind
+of `conflict`, and in `because` the earlier statements that it contradicts. If one of those was the
+mistake, you can overrule it or take it back. To try that, add these lines to the end of `main`:
 
-## Corrections
+```stet
+  book.merge("A. Lee", "Anna Lee") catch refusal {
+    Console.print("Refused, because:")
+    for reason in refusal.because { Console.print("  {reason}") }
+  }
+
+  // A. Lee really is Anna Lee, so the merge that's in the way has to go.
+  report = book.overrule(:same("A. Lee", "Anna Lee"))
+  for statement in report.removed { Console.print("Overruled: {statement}") }
+  for pieces in report.splits { Console.print("Unmerge: {pieces}") }
+
+  for statement in book.take_back([:different("Anna Lee", "Ann Lee")]).removed {
+    Console.print("Taken back: {statement}")
+  }
+```
+```text
+Refused, because:
+  Ann Lee is the same as A. Lee
+  Ann Lee is different from Anna Lee
+Overruled: Ann Lee is the same as A. Lee
+Unmerge: [["Ann Lee"], ["A. Lee"]]
+Taken back: Ann Lee is different from Anna Lee
+```
+
 Merges match if they name the same two keys, in either order, and so do separations. Restrictions
 match if they have the same key and the same labels, whatever their order or repeats.
 
@@ -121,6 +157,17 @@ It can fail in two ways, each of which names the `label` and changes nothing:
   Take back a statement from each, and try again. A group that's stuck in several ways only gets the
   first reason that arises, so it may need another try.
 
+## Printing
+Statements and failures print in plain words, as in the examples above. A label prints in double
+quotes if it's empty, or has a comma, a square bracket or a double quote. Each double quote or
+backslash inside then gets a backslash before it. So a restriction to two labels may print as
+`a is one of ["x, y", z]`.
+
+## Saving and restoring a review
+To save a review, store `keys()` and `statements`. To restore it, `add` the keys to a new collection
+and then `record` the statements, each in order. The copy answers as the original does, also after
+the same later calls.
+
 ## Speed
 `merge`, `separate` and `restrict` take amortized logarithmic time, plus a pass over the labels.
 `classify` takes logarithmic time, plus a pass over the smaller set of labels. `explain` takes time
@@ -142,7 +189,9 @@ With nothing in its way, `overrule` is about as quick as `record`.
 `NeededLabel` takes up to about four times as long as recording, however many groups it covers.
 
 ## What's proved
-The proofs are checked with Int keys and labels, and other types run the same generic code.
+The proofs are checked with Int keys and labels, and other types run the same generic code. `stet
+prove` checks them. The claims are on the calls in [apart.stet](apart.stet), with a few more in
+[theorems.stet](theorems.stet) and [proofs/restoring.stet](proofs/restoring.stet), and
 [rules.stet](rules.stet) defines their terms. Below, a statement *stands* from when it's accepted
 until it's removed, and a *correction* is a call of `take_back` or `overrule`.
 
@@ -209,13 +258,14 @@ with the same ages, and the same statements. So its groups, their labels, the an
 and what's refused are the same too.
 
 ## What's only tested
-These are compared with a slow model of the spec, or checked by examples and large inputs:
+`stet test --scripts` checks these, by a slow model of the rules, by examples and by large inputs:
 - No cited statement can be left out. A different and shorter reason may still exist.
-- Which reason is given when there are several, and the order of its statements. For a group that's
-  stuck in several ways, `retire` gives the first that arises. After a correction or `retire`, the
-  reasons and the order of a `permitted` Set are those that a new collection would give.
+- When there are several reasons, the expected one is given, with its statements in order. For a
+  group that's stuck in several ways, `retire` gives the first that arises. After a correction or
+  `retire`, the reasons and the order of a `permitted` Set are those that a new collection would
+  give.
 - A restored copy gives the same reasons as its original, and stays like it after later calls.
 - When one statement makes two keys known, the first counts as the older.
-- How statements and failures print.
-- The speed, for the shapes of input in [test/](test). They'd show a step that had become quadratic
-  on one of those, but not a small slowdown.
+- Statements and failures print as described above.
+- The calls are quick on the shapes of input in [test/](test). Those would show a step that had
+  become quadratic, but not a small slowdown.
