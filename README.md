@@ -189,9 +189,9 @@ With nothing in its way, `overrule` is about as quick as `record`.
 `NeededLabel` takes up to about four times as long as recording, however many groups it covers.
 
 ## What's proved
-The proofs are checked with Int keys and labels, and other types run the same generic code. `stet
-prove` checks them. The claims are on the calls in [apart.stet](apart.stet), with a few more in
-[theorems.stet](theorems.stet) and [proofs/restoring.stet](proofs/restoring.stet), and
+Run `stet prove` to check the proofs. It uses Int keys and labels, and other types run the same
+generic code. The claims are on the calls in [apart.stet](apart.stet), with a few more in
+[theorems.stet](theorems.stet) and [proofs/restoring.stet](proofs/restoring.stet).
 [rules.stet](rules.stet) defines their terms. Below, a statement *stands* from when it's accepted
 until it's removed, and a *correction* is a call of `take_back` or `overrule`.
 
