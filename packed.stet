@@ -2,7 +2,8 @@
 
 import masks
 
-// A position in a list. It's less than the largest Size, so every bit of its word is a Number too.
+// A position in a list, so it's less than the largest Size. That's a multiple of 64, so every bit
+// of every word stands for a Number.
 pub type Number = Int where 0 <= it < Size.largest()
 
 // Which word a number is in.
