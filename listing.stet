@@ -9,7 +9,8 @@ type Head { root: Size, oldest: Size }
 // here. A Map keeps its order, so one does the work of a list and a set, and saves an allocation.
 type Heads { oldest_by_root: Map<Size, Size> = Map() }
 
-fn Heads.has_root(self, root: Size) -> Bool { @oldest_by_root.has(root) }
+// It's inlined because it runs for every key.
+inline fn Heads.has_root(self, root: Size) -> Bool { @oldest_by_root.has(root) }
 
 fn Heads.at(self, position: Size) -> Head {
   Head { root: @oldest_by_root.key_at(position), oldest: @oldest_by_root.value_at(position) }

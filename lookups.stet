@@ -41,8 +41,9 @@ fn Groups.are_same(self, a: K, b: K) -> Bool {
   a == b or (@root(a) is some(root) and @root(b) == root)
 }
 
-// Returns what keeps two keys' groups from being merged, if anything does.
-fn Groups.obstacle(self, a: K, b: K) -> Obstacle? {
+// Returns what keeps two keys' groups from being merged, if anything does. It's inlined because
+// it's most of the work of `classify`.
+inline fn Groups.obstacle(self, a: K, b: K) -> Obstacle? {
   claim (result is none) == (not @are_separated(a, b) and @share_a_label(a, b))
   claim if result is some(obstacle) { @is_obstacle(obstacle, a, b) }
 
